@@ -1,0 +1,71 @@
+// How a cart gains and loses speed. It's all in whole numbers, so a launch goes the same way on
+// every machine, and "exactly at the threshold" means something.
+
+pub const notches = 60
+pub type Strength = Int where 1 <= it <= notches
+
+// Speeds are kept in hundredths of a km/h, and the speedometer has room for two digits.
+pub const steps_per_kmh = 100
+const top_speed = 99 * steps_per_kmh
+pub type Speed = Int where 0 <= it <= top_speed
+
+// Weights are in kilograms. A full cart leaves the rest of a heap where it is.
+const full_weight = 999
+pub type Weight = Int where 1 <= it <= full_weight
+
+// Lengths are in the units that the map is drawn in.
+pub const longest = 10_000
+pub type Offset = Int where -longest <= it <= longest
+
+// For each unit that a cart descends or rolls, these change the square of its speed.
+const gravity = 16_000
+const rolling_drag = 700_000
+
+// The weight includes the cart. The spring gives every cart the same energy, so a notch adds less
+// speed to a heavier one.
+pub table Ballast | label: Str | weight: Weight | speed_per_notch: Int {
+  empty           | "Empty"    | 120            | 100
+  sand            | "Sand"     | 200            | 77
+  iron            | "Iron"     | 320            | 61
+}
+
+// The spring is already this many notches tight before the dial adds any.
+const preload = 10
+
+pub data Launch { strength: Strength, ballast: Ballast }
+
+pub data Cart { speed: Speed, weight: Weight }
+
+pub fn Launch.cart(self) -> Cart {
+  Cart { speed: (@strength + preload) * @ballast.speed_per_notch, weight: @ballast.weight }
+}
+
+// Every launch that the controls can be set to.
+pub fn all_launches() -> List<Launch> {
+  var launches = List<Launch>()
+  for ballast in Ballast.all {
+    for strength in 1..=notches { launches.push(Launch { strength, ballast }) }
+  }
+
+  launches
+}
+
+// The speedometer rounds down, so it never shows a speed that the cart hasn't reached.
+pub fn Cart.kmh(self) -> Int { @speed / steps_per_kmh }
+
+// Returns the cart at the far end of a track, or none if it stalls on the way. Drag is the same
+// force on every cart, so it slows a light one more.
+pub fn Cart.coast(self, length: Offset, descent: Offset) -> Cart? {
+  squared = @speed * @speed + gravity * descent - rolling_drag * length / @weight
+  if squared <= 0 { return none }
+  Cart { speed: min(squared.isqrt(), top_speed), weight: @weight }
+}
+
+// The ore was lying still, so the cart has to share its momentum with it.
+pub fn Cart.scoop(self, ore: Weight) -> Cart {
+  claim result.weight == min(@weight + ore, full_weight)
+  claim result.speed <= @speed
+
+  weight = min(@weight + ore, full_weight)
+  Cart { speed: @speed * @weight / weight, weight }
+}
