@@ -1,4 +1,5 @@
 import ./maze { Maze, Place, Split }
+import ./mine { Mine }
 
 // A maze that's small enough to work out by hand. The fork is right at the spring, so an empty
 // cart gets there at its strength plus 10 km/h.
@@ -16,4 +17,8 @@ pub fn small_maze(needed: Int = 15) -> Maze {
     Place { x: 0, y: 700, feature: :chamber(none) },
     Place { x: 0, y: 800, feature: :chamber(none) },
   ]) else panic("every track leads onward")
+}
+
+pub fn small_mine() -> Mine {
+  Mine.of(small_maze()) else panic("every chamber can be reached")
 }
