@@ -15,7 +15,7 @@ pub fn dig(recipe: Recipe) -> Mine? {
   for _ in 0..most_attempts {
     shape = carve(recipe, edit rng)
     if not has_ingredients(shape, recipe) { continue }
-    mine = Mine.of(tune(shape, edit rng)) else continue
+    mine = Mine.of(tune(shape, recipe, edit rng)) else continue
     if plays_well(mine, recipe) { return mine }
   }
 
