@@ -2,6 +2,7 @@
 import extra/zoomable { Zoomable }
 import ../rules/mine { Mine }
 import ../shapes/rock
+import ./fixtures { Fixtures }
 import ./scenery { Scenery }
 
 pub view MineMap(mine: Mine) {
@@ -10,6 +11,7 @@ pub view MineMap(mine: Mine) {
   <Zoomable label="Map" most={4.0} fills={true}>
     <svg class="map" viewBox="0 0 {@size.x} {@size.y}" role="img" aria-label="The mine">
       <Scenery maze={mine.maze}/>
+      <Fixtures mine={mine} visited={[]}/>
     </svg>
   </Zoomable>
 }
