@@ -3,20 +3,21 @@ import ./digging/dig { dig }
 import ./digging/recipe { Recipe }
 import ./rules/mine { Mine }
 
+// The seeds were picked by eye, for mines that look good and are quick to dig.
 pub table Level | title: Str | seed: Int | grid: (Int, Int) | chambers: Int | gaps: Int | heaps: Int
     | leeway: Int {
-  first_shift  | "First Shift"      | 1  | (4, 3) | 3  | 1 | 1 | 14
-  long_drop    | "The Long Drop"    | 2  | (5, 4) | 4  | 3 | 0 | 9
-  pay_dirt     | "Pay Dirt"         | 3  | (5, 4) | 5  | 1 | 2 | 7
+  first_shift  | "First Shift"      | 5  | (4, 3) | 3  | 1 | 1 | 14
+  long_drop    | "The Long Drop"    | 88 | (5, 4) | 4  | 3 | 0 | 9
+  pay_dirt     | "Pay Dirt"         | 1  | (5, 4) | 5  | 1 | 2 | 7
   dead_weight  | "Dead Weight"      | 4  | (5, 4) | 5  | 2 | 2 | 7
-  crooked_seam | "Crooked Seam"     | 5  | (6, 4) | 6  | 2 | 2 | 6
-  canary_leap  | "Canary's Leap"    | 6  | (6, 5) | 6  | 3 | 2 | 5
-  fools_gold   | "Fool's Gold"      | 7  | (6, 5) | 7  | 1 | 4 | 5
-  tinkers_knot | "Tinker's Knot"    | 8  | (6, 5) | 8  | 2 | 2 | 4
-  bat_hollow   | "Bat Hollow"       | 9  | (7, 5) | 8  | 3 | 2 | 4
-  old_workings | "The Old Workings" | 10 | (7, 6) | 9  | 2 | 5 | 3
-  needles_eye  | "Needle's Eye"     | 11 | (7, 6) | 9  | 2 | 3 | 2
-  mother_lode  | "The Mother Lode"  | 12 | (7, 6) | 10 | 3 | 4 | 2
+  crooked_seam | "Crooked Seam"     | 9  | (6, 4) | 6  | 2 | 2 | 6
+  canary_leap  | "Canary's Leap"    | 19 | (6, 5) | 6  | 3 | 2 | 5
+  fools_gold   | "Fool's Gold"      | 12 | (6, 5) | 7  | 1 | 4 | 5
+  tinkers_knot | "Tinker's Knot"    | 36 | (6, 5) | 8  | 2 | 2 | 4
+  bat_hollow   | "Bat Hollow"       | 10 | (7, 5) | 8  | 3 | 2 | 4
+  old_workings | "The Old Workings" | 9  | (7, 6) | 9  | 2 | 5 | 3
+  needles_eye  | "Needle's Eye"     | 5  | (7, 6) | 9  | 2 | 3 | 2
+  mother_lode  | "The Mother Lode"  | 13 | (7, 6) | 10 | 3 | 4 | 2
 }
 
 pub table advice(level: Level) -> Str {

@@ -5,7 +5,7 @@ import ../rules/maze { Feature, Maze, Place, Split }
 import ./recipe { Recipe }
 
 const column_width = 170
-const row_height = 135
+const row_height = 152
 const left_margin = 130
 const top_margin = 190
 const wobble = 9
@@ -34,6 +34,8 @@ pub fn carve(recipe: Recipe, edit rng: Rng) -> Maze {
 
 // The rows that a track from this cell can go to without crossing one that's already laid.
 fn Carver.open_rows(self, cell: Cell, may_merge: Bool = false) -> List<Int> {
+  // The first track runs straight into the hillside.
+  if cell.column == 0 { return [cell.row] }
   latest = @cells[@cells.size - 1]
   taken = if latest.column > cell.column { latest.row } else { -1 }
   nearby = [cell.row - 1, cell.row, cell.row + 1].filter(row => max(taken, 0) <= row < @recipe.rows)

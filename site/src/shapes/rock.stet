@@ -79,7 +79,7 @@ fn tunnel(track: Track) -> Text {
 pub fn cave(place: Place) -> Text? {
   match place.feature {
     :chamber(_) => chamber(position(place))
-    :gap(_) => blob(position(place).shifted(50.0, 12.0), 82.0, 98.0, corners: 15)
+    :gap(_) => blob(position(place).shifted(50.0, 14.0), 82.0, 102.0, corners: 15)
     :rail(_) | :ore(_, _) | :fork(_) => none
   }
 }

@@ -20,7 +20,7 @@ pub fn Track.new(maze: Maze, from: Int, to: Int) -> Track {
   here = position(maze.places[from])
   start = match maze.places[from].feature {
     :gap(split) if split.fast == to => here.shifted(gap_width(split), 0.0)
-    :gap(_) => here.shifted(14.0, 92.0)
+    :gap(_) => here.shifted(14.0, 98.0)
     else => here
   }
 

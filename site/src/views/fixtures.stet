@@ -43,7 +43,7 @@ view Fork(maze: Maze, at: Int, split: Split) {
 
 view GapSign(split: Split) {
   <path class="post" d="M-22-2V-50"/>
-  <g class="sign gap" transform="translate(-22 -70)">
+  <g class="sign gap" transform="translate(-22 -66)">
     <rect x="-19" y="-19" width="38" height="38" rx="5" transform="rotate(45)"/>
     <text>"{split.threshold}"</text>
   </g>
