@@ -18,6 +18,9 @@ pub fn outline(points: [Point]) -> Text { line_through(points) + "Z" }
 
 pub fn mix(from: F64, to: F64, share: F64) -> F64 { from + (to - from) * share }
 
+// This goes from 0 to 1 as `share` does, but starts and ends gently.
+pub fn eased(share: F64) -> F64 { share * share * (3.0 - 2.0 * share) }
+
 // A number from 0 to 1 that looks random but is always the same here, for roughening rock.
 pub fn Point.noise(self) -> F64 {
   ((@x * 12.9898 + @y * 78.233).sin() * 43758.5453).floor_mod(1.0)

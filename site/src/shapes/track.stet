@@ -1,6 +1,6 @@
 // The curve that the rails follow between two places. The rules only know its two ends.
 import ../rules/maze { Maze, Place, Split }
-import ./point { Point, mix }
+import ./point { Point, eased, mix }
 
 const ramp_length = 48.0
 const ramp_height = 14.0
@@ -14,7 +14,7 @@ pub fn position(place: Place) -> Point { Point(F64(place.x), F64(place.y)) }
 pub fn lip(gap: Place) -> Point { position(gap).shifted(0.0, -ramp_height) }
 
 // A gap that needs more speed looks wider.
-fn gap_width(split: Split) -> F64 { min(42.0 + 0.8 * F64(split.threshold), 86.0) }
+fn gap_width(split: Split) -> F64 { min(58.0 + 0.6 * F64(split.threshold), 88.0) }
 
 pub fn Track.new(maze: Maze, from: Int, to: Int) -> Track {
   here = position(maze.places[from])
@@ -40,10 +40,7 @@ pub fn all_tracks(maze: Maze) -> List<Track> {
 pub fn Track.at(self, x: F64) -> Point {
   share = ((x - @start.x) / (@end.x - @start.x)).clamp(0.0, 1.0)
   up_ramp = if @ends_in_ramp { max(0.0, 1.0 - (@end.x - x) / ramp_length) } else { 0.0 }
-  Point(
-    x,
-    mix(@start.y, @end.y, share * share * (3.0 - 2.0 * share)) - ramp_height * up_ramp * up_ramp,
-  )
+  Point(x, mix(@start.y, @end.y, eased(share)) - ramp_height * up_ramp * up_ramp)
 }
 
 pub fn Track.angle_at(self, x: F64) -> F64 { (@at(x + 0.5).y - @at(x - 0.5).y).atan() }
