@@ -4,6 +4,10 @@
 
 /* Each view's own styles are in the .css file beside it. */
 :root {
+  --background: light-dark(#fff, #19121b);
+  --card: light-dark(#fff, #211924);
+  --popover: light-dark(#fff, #211924);
+  --border: #372c3a;
   --brass: #f2b04a;
   --font-heading: Rockwell, "Roboto Slab", "Bookman Old Style", Georgia, serif;
 }

@@ -1,11 +1,13 @@
-import ./levels { Level }
+import ./game
 import ./views/map { MineMap }
+import ./views/panel { Panel }
 
 view Page() {
   <div class="game dark">
     <header><h1>"The Cart Chooses"</h1></header>
     <main>
-      <div class="stage"><MineMap mine={Level.first_shift.mine()}/></div>
+      <div class="stage"><MineMap mine={game.mine}/></div>
+      <Panel/>
     </main>
   </div>
 }

@@ -1,0 +1,20 @@
+// Helpers for the page tests.
+//
+// The answers that those tests expect for the first mine were worked out apart from this code.
+// With an empty cart, they are:
+//
+//     1–6    stalls short of the Sapphire      20–28  Emerald, by the lower fork
+//     7–18   Sapphire                          29–35  Emerald, by dropping through the gap
+//     19     stalls short of the Emerald       36–60  Ruby
+import test_tabs { BrowserTab, css }
+
+pub fn shove(tab: BrowserTab, strength: Int) {
+  tab.type("Strength", "{strength}")
+  tab.click(css("#shove"))
+}
+
+pub fn colored_notches(tab: BrowserTab) -> List<Int> {
+  notches(1, 60).filter(notch => tab.count(css(".notch.colored[data-notch='{notch}']")) == 1)
+}
+
+pub fn notches(low: Int, high: Int) -> List<Int> { List.filled_by(high - low + 1, i => low + i) }

@@ -1,0 +1,19 @@
+.ballasts { display: grid; gap: 0.2rem; }
+h3 { margin: 0 0 0.1rem; font: 0.7rem var(--font-sans); letter-spacing: 0.06em; text-transform: uppercase; color: var(--muted-foreground); }
+
+button {
+  display: grid;
+  grid-template-columns: 3rem 2.8rem 1fr;
+  align-items: center;
+  gap: 0.1rem 0.3rem;
+  padding: 0.35rem 0.6rem;
+  border: 1px solid var(--border);
+  border-radius: var(--radius);
+  text-align: start;
+}
+button:hover { background: #ffffff0d; }
+button[aria-pressed="true"] { border-color: var(--brass); background: #f2b04a1f; }
+small { color: var(--muted-foreground); white-space: nowrap; }
+
+.strip { width: 100%; height: 0.8rem; border-radius: 3px; background: #352b38; }
+.cursor { stroke: #fff; stroke-width: 0.6; }

@@ -1,0 +1,19 @@
+.dial { position: relative; border-radius: var(--radius); }
+.dial:has(input:focus-visible) { outline: 2px solid var(--ring); }
+.face { display: block; width: 100%; cursor: pointer; touch-action: none; user-select: none; }
+.nudges { position: absolute; bottom: 0; left: 50%; display: flex; gap: 0.5rem; translate: -50%; }
+.nudges button { border-radius: 50%; touch-action: manipulation; }
+
+.notch { stroke-width: 5.8; }
+.untried { stroke: #352b38; }
+.colored { stroke: currentColor; animation: light-up 0.25s backwards; }
+.bracket { fill: none; stroke: currentColor; stroke-width: 3.5; stroke-linecap: round; }
+.needle { fill: #fff6e4; stroke: #19121b; stroke-width: 2; }
+
+text { text-anchor: middle; dominant-baseline: central; fill: var(--muted-foreground); }
+.numeral { font-size: 11px; }
+.caption { font-size: 11px; letter-spacing: 0.06em; }
+.speed { font-size: 13px; letter-spacing: 0; }
+.strength { fill: var(--foreground); font-size: 46px; font-weight: 700; }
+
+@keyframes light-up { from { stroke: #352b38; } }

@@ -1,0 +1,53 @@
+import test_tabs { css, open_tab }
+import ../playing { colored_notches, shove }
+
+with test_tabs
+
+test "a shove colors the whole range that shares its route, and no more" {
+  tab = open_tab("/")
+  expect colored_notches(tab).is_empty()
+  shove(tab, 24)
+  expect colored_notches(tab) == playing.notches(20, 28)
+  shove(tab, 19)
+  expect colored_notches(tab) == playing.notches(19, 28)
+  expect tab.count(css(".notch.untried")) == 50
+}
+
+test "each ballast has its own colors, and its own strip" {
+  tab = open_tab("/")
+  shove(tab, 24)
+  tab.click("Iron, 320 kg")
+  expect colored_notches(tab).is_empty() and tab.texts(css(".face .speed")) == ["20 km/h"]
+  shove(tab, 24)
+  expect colored_notches(tab) == playing.notches(17, 36)
+  expect tab.attribute(css(".strip-iron rect"), "x") == "17"
+  expect tab.attribute(css(".strip-iron rect"), "width") == "20"
+  expect tab.attribute(css(".strip-empty rect"), "width") == "9"
+  expect tab.count(css(".strip-sand rect")) == 0
+}
+
+test "the buttons move a notch at a time, and stop at the ends" {
+  tab = open_tab("/")
+  tab.type("Strength", "59")
+  tab.click("Stronger")
+  tab.click("Stronger")
+  tab.click("Weaker")
+  expect tab.texts(css(".strength")) == ["59"]
+  tab.type("Strength", "1")
+  tab.click("Weaker")
+  expect tab.value("Strength") == "1"
+}
+
+test "the needle follows the pointer only while it's held down" {
+  tab = open_tab("/")
+  face = tab.bounding_box(css(".face"))
+  tab.point_at(css(".face"), 0.51 * face.width, 0.1 * face.height)
+  expect tab.value("Strength") == "24"
+  tab.pointer_down()
+  expect tab.value("Strength") == "31"
+  tab.point_at(css(".face"), 0.1 * face.width, 0.66 * face.height)
+  expect tab.value("Strength") == "8"
+  tab.pointer_up()
+  tab.point_at(css(".face"), 0.9 * face.width, 0.66 * face.height)
+  expect tab.value("Strength") == "8"
+}
