@@ -6,7 +6,7 @@ view Page() {
   <div class="game dark">
     <header><h1>"The Cart Chooses"</h1></header>
     <main>
-      <div class="stage"><MineMap mine={game.mine}/></div>
+      <div class="stage"><MineMap/></div>
       <Panel/>
     </main>
   </div>

@@ -2,6 +2,14 @@
 import ./levels { Level }
 import ./rules/cart { Ballast, Launch, notches }
 import ./rules/logbook { Logbook }
+import ./rules/maze { Route, visits }
+import ./shapes/ride { Ride }
+
+// The second half of a double click mustn't skip the ride that the first half began.
+const double_click_seconds = 0.35
+
+// The cart stays where it stopped for this long, before it's hauled back to the spring.
+const rest_seconds = 0.7
 
 pub var level = Level.first_shift
 pub var launch = Launch { strength: 24, ballast: :empty }
@@ -13,10 +21,63 @@ pub live book = Logbook(@mine, shoves: @shoves)
 // This is the colored range that the dial is set to, if it's on one.
 pub live band = @book.band_at(@launch)
 
-pub fn set_strength(strength: Int) { @launch.strength = strength.clamp(1, notches) }
+// A shove is only recorded when its ride is over, so that the dial doesn't give the ending away.
+pub var ride: Ride? = none
+var ride_seconds = 0.0
+pub live pose = @ride?.pose_at(@ride_seconds)
+pub live legs_done = @pose?.legs_done else 0
+
+// These are the legs that the rolling cart has set out on so far.
+pub live legs_begun: Route = if @ride is some(ride) {
+  ride.run.route[..min(@legs_done + 1, ride.run.route.size)]
+} else {
+  []
+}
+
+// A chamber lights up as soon as the cart rolls in.
+pub live lit_chambers = @mine.gems
+  .map(gem => gem.chamber)
+  .filter(at => @book.has_visited(at) or visits(@legs_begun[..@legs_done], at))
+
+// Any change of the controls ends the ride first, so it's recorded under the launch that began it.
+fn aim(launch: Launch) {
+  finish_ride()
+  @launch = launch
+}
+
+pub fn set_strength(strength: Int) {
+  aim(Launch { ..@launch, strength: strength.clamp(1, notches) })
+}
 
 pub fn nudge_strength(by: Int) { set_strength(@launch.strength + by) }
 
-pub fn set_ballast(ballast: Ballast) { @launch.ballast = ballast }
+pub fn set_ballast(ballast: Ballast) { aim(Launch { ..@launch, ballast }) }
 
-pub fn shove() { @shoves.push(@launch) }
+pub fn shove_or_skip() {
+  if @ride is none {
+    @ride = Ride(@mine.maze.run(@launch), @mine.maze)
+    @ride_seconds = 0.0
+  } else if @ride_seconds > double_click_seconds {
+    finish_ride()
+  }
+}
+
+fn finish_ride() {
+  if @ride is none { return }
+  @ride = none
+  @shoves.push(@launch)
+}
+
+task roll {
+  run while @ride is not none
+
+  var last_frame = await Window.next_frame()
+  loop {
+    now = await Window.next_frame()
+
+    // A hidden tab gets no frames, and the ride waits for it to come back.
+    @ride_seconds += min(now - last_frame, 100.0) / 1000.0
+    last_frame = now
+    if @ride_seconds > (@ride?.last_pose().seconds else 0.0) + rest_seconds { finish_ride() }
+  }
+}

@@ -6,11 +6,13 @@
 //     1–6    stalls short of the Sapphire      20–28  Emerald, by the lower fork
 //     7–18   Sapphire                          29–35  Emerald, by dropping through the gap
 //     19     stalls short of the Emerald       36–60  Ruby
-import test_tabs { BrowserTab, css }
+import test_tabs { BrowserTab, css, wait }
 
 pub fn shove(tab: BrowserTab, strength: Int) {
   tab.type("Strength", "{strength}")
   tab.click(css("#shove"))
+  wait(600ms)
+  tab.click("Skip")
 }
 
 pub fn colored_notches(tab: BrowserTab) -> List<Int> {

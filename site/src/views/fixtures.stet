@@ -1,17 +1,23 @@
 // The things that stand along the tracks: forks, gaps, ore and chambers.
 import ../jewels { Jewel, jewel_in }
-import ../rules/maze { Maze, Split }
+import ../rules/maze { Leg, Maze, Split }
 import ../rules/mine { Mine }
 import ../shapes/track { Track, position }
 import ./paint { GemShape, Tinted }
 
-pub view Fixtures(mine: Mine, visited: [Int]) {
+pub view Fixtures(mine: Mine, visited: [Int], ridden: [Leg]) {
   for at, place in mine.maze.places key at {
+    taken = ridden.first_where(leg => leg.from == at)?.to
     <g transform="translate({position(place).svg()})">
       match place.feature {
         :rail(_) => {}
-        :ore(weight, _) => <Heap weight={weight}/>
-        :fork(split) => <Fork maze={mine.maze} at={at} split={split}/>
+        :ore(weight, _) => <Heap weight={weight} is_scooped={taken is not none}/>
+        :fork(split) => <Fork
+          maze={mine.maze}
+          at={at}
+          split={split}
+          is_tripped={taken == split.fast}
+        />
         :gap(split) => <GapSign split={split}/>
         :chamber(next) => {
           jewel = jewel_in(at, mine) else panic("every chamber has a gem")
@@ -22,8 +28,9 @@ pub view Fixtures(mine: Mine, visited: [Int]) {
   }
 }
 
-view Fork(maze: Maze, at: Int, split: Split) {
+view Fork(maze: Maze, at: Int, split: Split, is_tripped: Bool) {
   live fast = Track(maze, at, split.fast)
+  live open = Track(maze, at, if is_tripped { split.fast } else { split.slow })
 
   for along in [42.0, 55.0, 68.0] key along.to_fixed(0) {
     x = @fast.start.x + along
@@ -34,6 +41,12 @@ view Fork(maze: Maze, at: Int, split: Split) {
     />
   }
   <path class="post" d="M0 0V-50"/>
+  <path
+    class="blade"
+    class.tripped={is_tripped}
+    style.rotate="{@open.angle_at(@open.start.x + 18.0)}rad"
+    d="M0-4L42 0 0 4Z"
+  />
   <circle class="pivot" r="6"/>
   <g class="sign fork" transform="translate(0 -64)">
     <circle r="21"/>
@@ -49,9 +62,9 @@ view GapSign(split: Split) {
   </g>
 }
 
-view Heap(weight: Int) {
+view Heap(weight: Int, is_scooped: Bool) {
   <g transform="scale({0.75 + F64(weight) / 250.0})">
-    <g class="heap">
+    <g class="heap" class.scooped={is_scooped}>
       <path d="M-27-1l7-11 7-1 6-11 9-3 9 8 2 7 8 2 6 9Z"/>
       <path
         class="nuggets"

@@ -1,17 +1,28 @@
 // The picture of the mine.
 import extra/zoomable { Zoomable }
-import ../rules/mine { Mine }
+import ../game
 import ../shapes/rock
+import ../shapes/track { position }
 import ./fixtures { Fixtures }
+import ./rolling_stock { Launcher, RollingCart }
 import ./scenery { Scenery }
 
-pub view MineMap(mine: Mine) {
-  live size = rock.map_size(mine.maze)
+pub view MineMap() {
+  live maze = game.mine.maze
+  live size = rock.map_size(@maze)
 
   <Zoomable label="Map" most={4.0} fills={true}>
     <svg class="map" viewBox="0 0 {@size.x} {@size.y}" role="img" aria-label="The mine">
-      <Scenery maze={mine.maze}/>
-      <Fixtures mine={mine} visited={[]}/>
+      <g key={game.level.name}>
+        <Scenery maze={@maze}/>
+        <Fixtures mine={game.mine} visited={game.lit_chambers} ridden={game.legs_begun}/>
+        <Launcher
+          at={position(@maze.places[0])}
+          launch={game.launch}
+          is_loaded={game.ride is none}
+        />
+        if game.pose is some(pose) { <RollingCart pose={pose} ballast={game.launch.ballast}/> }
+      </g>
     </svg>
   </Zoomable>
 }

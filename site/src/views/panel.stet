@@ -6,6 +6,13 @@ import ./dial { Dial }
 pub view Panel() {
   <section class="panel" aria-label="Launch controls">
     <div class="settings"><Dial/><BallastChoice/></div>
-    <button id="shove" class="primary shove" on.click={game.shove()}>"Shove"</button>
+    <button
+      id="shove"
+      class="shove"
+      class.primary={game.ride is none}
+      on.click={game.shove_or_skip()}
+    >
+      if game.ride is not none { "Skip" } else if game.band is none { "Shove" } else { "Replay" }
+    </button>
   </section>
 }

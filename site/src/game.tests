@@ -1,0 +1,48 @@
+import test_tabs { becomes_true, css, open_tab, wait }
+import ./playing { colored_notches }
+
+with test_tabs
+
+test "the cart scoops ore on its way, and the dial is only colored once it has arrived" {
+  tab = open_tab("/")
+  tab.type("Strength", "18")
+  tab.click("Shove")
+  expect tab.texts(css(".reading")) == ["28 km/h · 120 kg"] and tab.count(css(".scooped")) == 0
+  expect becomes_true(5s, () => tab.texts(css(".reading")) == ["17 km/h · 200 kg"])
+  expect tab.count(css(".scooped")) == 1 and tab.count(css(".tripped")) == 0
+  expect colored_notches(tab).is_empty() and tab.count(css(".visited")) == 0
+
+  wait(5s)
+  expect colored_notches(tab) == playing.notches(7, 18)
+  expect tab.texts(css(".visited .label")) == ["✓ Sapphire"]
+  expect tab.count(css(".rolling")) == 0 and tab.count(css(".scooped")) == 0
+}
+
+test "a fast cart trips the forks, which then spring back" {
+  tab = open_tab("/")
+  tab.type("Strength", "50")
+  tab.click("Shove")
+  expect becomes_true(5s, () => tab.count(css(".tripped")) == 2)
+  wait(5s)
+  expect tab.count(css(".tripped")) == 0 and tab.is_visible("Replay")
+}
+
+test "a double click starts one ride, and doesn't skip it" {
+  tab = open_tab("/")
+  tab.double_click(css("#shove"))
+  expect tab.is_visible("Skip") and colored_notches(tab).is_empty()
+}
+
+test "changing the controls during a ride records the shove that was really made" {
+  tab = open_tab("/")
+  tab.click("Shove")
+  tab.type("Strength", "50")
+  expect colored_notches(tab) == playing.notches(20, 28)
+
+  tab.click("Shove")
+  tab.click("Iron, 320 kg")
+  wait(10s)
+  expect colored_notches(tab).is_empty()
+  tab.click("Empty, 120 kg")
+  expect colored_notches(tab) == playing.notches(20, 28) + playing.notches(36, 60)
+}
