@@ -2,7 +2,7 @@
 import ./levels { Level }
 import ./rules/cart { Ballast, Launch, notches }
 import ./rules/logbook { Logbook }
-import ./rules/maze { Route, visits }
+import ./rules/maze { Route, Run, visits }
 import ./shapes/ride { Ride }
 
 // The second half of a double click mustn't skip the ride that the first half began.
@@ -32,6 +32,15 @@ pub live legs_begun: Route = if @ride is some(ride) {
   ride.run.route[..min(@legs_done + 1, ride.run.route.size)]
 } else {
   []
+}
+
+// The map and the report show this run. They say nothing about a notch that hasn't been tried.
+pub live shown_run: Run? = if @ride is some(ride) {
+  Run { route: @legs_begun, carts: ride.run.carts[..@legs_begun.size] }
+} else if @band is not none {
+  @mine.maze.run(@launch)
+} else {
+  none
 }
 
 // A chamber lights up as soon as the cart rolls in.

@@ -34,12 +34,12 @@ pub fn Jewel.color(self) -> Color {
 }
 
 // A route has the color of the chamber that it ends in, or is gray if it stalls. Routes that end
-// alike get darker in the order that they were found, so no color stands for two routes.
+// alike get shades of it as they are found, so no color stands for two routes.
 pub fn route_color(route: [Leg], book: Logbook) -> Color {
   color = ending_color(route, book.mine)
   found_at = book.bands.find_where(band => band.route == route) else book.bands.size
   earlier = book.bands[..found_at].filter(band => ending_color(band.route, book.mine) == color)
-  color.darkened(Set.of(earlier.map(band => band.route)).size)
+  color.shade(Set.of(earlier.map(band => band.route)).size)
 }
 
 fn ending_color(route: [Leg], mine: Mine) -> Color {
@@ -50,8 +50,9 @@ fn ending_color(route: [Leg], mine: Mine) -> Color {
   stalled_gray
 }
 
-// Each step is smaller than the last, so that no shade gets as dark as an untried notch.
-fn Color.darkened(self, steps: Int) -> Color {
-  darkest = 28.0
-  Color { ..self, lightness: darkest + (@lightness - darkest) * 0.66.powi(steps) }
+// Shades are paler and darker by turns. Each goes half of the way that's left, so that none gets
+// as dark as an untried notch.
+fn Color.shade(self, number: Int) -> Color {
+  limit = if number % 2 == 1 { 100.0 } else { 20.0 }
+  Color { ..self, lightness: limit + (@lightness - limit) * 0.5.powi(number.ceil_div(2)) }
 }

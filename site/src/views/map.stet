@@ -5,6 +5,7 @@ import ../shapes/rock
 import ../shapes/track { position }
 import ./fixtures { Fixtures }
 import ./rolling_stock { Launcher, RollingCart }
+import ./routes { Ribbons, SpeedTags }
 import ./scenery { Scenery }
 
 pub view MineMap() {
@@ -15,7 +16,9 @@ pub view MineMap() {
     <svg class="map" viewBox="0 0 {@size.x} {@size.y}" role="img" aria-label="The mine">
       <g key={game.level.name}>
         <Scenery maze={@maze}/>
+        <Ribbons book={game.book} launch={game.launch}/>
         <Fixtures mine={game.mine} visited={game.lit_chambers} ridden={game.legs_begun}/>
+        if game.shown_run is some(run) { <SpeedTags run={run} maze={@maze}/> }
         <Launcher
           at={position(@maze.places[0])}
           launch={game.launch}

@@ -2,6 +2,7 @@
 import ../game
 import ./ballast { BallastChoice }
 import ./dial { Dial }
+import ./report { Report }
 
 pub view Panel() {
   <section class="panel" aria-label="Launch controls">
@@ -14,5 +15,6 @@ pub view Panel() {
     >
       if game.ride is not none { "Skip" } else if game.band is none { "Shove" } else { "Replay" }
     </button>
+    <Report/>
   </section>
 }

@@ -1,0 +1,28 @@
+// What happens on the route that the dial is set to.
+import ../game
+import ../story
+
+pub view Report() {
+  <div class="report">
+    <p class="headline" role="status">
+      if game.ride is not none {
+        "The cart is choosing…"
+      } else if game.band is some(band) {
+        {story.headline(band, game.mine)}
+      } else {
+        "Notch {game.launch.strength}: not tried yet"
+      }
+    </p>
+    if game.shown_run is some(run) {
+      <ol>
+        for i, line in story.lines(run, game.mine) key i {
+          <li>"{line.place} "<span>{line.event}</span></li>
+        }
+      </ol>
+    } else {
+      <p class="muted">
+        "Shove the cart to see where it goes. Every notch that would go the same way then lights up."
+      </p>
+    }
+  </div>
+}
