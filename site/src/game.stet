@@ -1,7 +1,8 @@
 // The state of the game, and everything that a player can do to it.
+import storage
 import ./levels { Level }
+import ./progress { Progress }
 import ./rules/cart { Ballast, Launch, notches }
-import ./rules/logbook { Logbook }
 import ./rules/maze { Route, Run, visits }
 import ./shapes/ride { Ride }
 
@@ -11,12 +12,20 @@ const double_click_seconds = 0.35
 // The cart stays where it stopped for this long, before it's hauled back to the spring.
 const rest_seconds = 0.7
 
-pub var level = Level.first_shift
+live saved = storage.slot("progress", Progress())
+pub live progress = @saved.value
+
+// Tabs share their progress, but each stays in its own mine.
+live last_level = storage.slot("level", "")
+pub var level = Level.from_name(@last_level.value) else Level.first_shift
 pub var launch = Launch { strength: 24, ballast: :empty }
-var shoves: List<Launch> = []
 
 pub live mine = @level.mine()
-pub live book = Logbook(@mine, shoves: @shoves)
+pub live book = @progress.logbook(@level)
+
+// After the last mine comes the first that was left unfinished.
+pub live next_level: Level? =
+  @level.next() else Level.all.first_where(other => @progress.best(other) is none)
 
 // This is the colored range that the dial is set to, if it's on one.
 pub live band = @book.band_at(@launch)
@@ -74,7 +83,20 @@ pub fn shove_or_skip() {
 fn finish_ride() {
   if @ride is none { return }
   @ride = none
-  @shoves.push(@launch)
+  (played, shove) = (@level, @launch)
+  @saved.change(it => it.record(played, shove))
+}
+
+pub fn enter(level: Level) {
+  finish_ride()
+  @level = level
+  @last_level.set(level.name)
+}
+
+pub fn start_over() {
+  @ride = none
+  played = @level
+  @saved.change(it => it.start_over(played))
 }
 
 task roll {

@@ -21,7 +21,7 @@ pub table Level | title: Str | seed: Int | grid: (Int, Int) | chambers: Int | ga
 }
 
 pub table advice(level: Level) -> Str {
-  :first_shift  => "A cart at or over a sign's speed follows the arrows, or clears the gap."
+  :first_shift  => "Visit every chamber. A cart at or over a sign's speed follows the arrows, or clears the gap."
   :long_drop    => "A slow cart drops through a gap. Sometimes that's just what you want."
   :pay_dirt     => "The cart scoops up any ore in its way, and the extra weight slows it down."
   :dead_weight  => "No one ballast reaches every chamber, here or in any later mine."
@@ -59,3 +59,10 @@ pub fn Level.mine(self) -> Mine { mines[Int(self)] }
 pub fn Level.number(self) -> Int { Int(self) + 1 }
 
 pub fn Level.next(self) -> Level? { Level.all.get(Int(self) + 1) }
+
+// One shove for each chamber is always enough, and par allows half as many again for misses.
+pub fn Level.par(self) -> Int { @chambers + @chambers / 2 }
+
+pub fn Level.stars(self, shoves: Int) -> Int {
+  if shoves <= @par() { 3 } else if shoves <= @par() + @chambers { 2 } else { 1 }
+}

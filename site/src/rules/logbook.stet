@@ -4,7 +4,7 @@ import ./cart { Ballast, Launch }
 import ./maze { visits }
 import ./mine { Gem, Mine }
 
-// There's one band for each shove that counted, and the dial is colored from nothing else.
+// There's one band for each shove that wasn't a replay, and the dial is colored from nothing else.
 pub type Logbook { pub readonly mine: Mine, pub readonly bands: List<Band> }
   claim every band in @bands { is_exact(band, @mine.maze) }
 
@@ -56,4 +56,9 @@ pub fn Logbook.is_complete(self) -> Bool {
   @mine.gems.all(gem => @has_visited(gem.chamber))
 }
 
-pub fn Logbook.shoves(self) -> Int { @bands.size }
+// This counts shoves, up to the one that visited the last chamber. Exploring after that is free.
+pub fn Logbook.score(self) -> Int {
+  if not @is_complete() { return @bands.size }
+  finds = @mine.gems.filter_map(gem => @bands.find_where(band => visits(band.route, gem.chamber)))
+  finds.max().map(last => last + 1) else 0
+}

@@ -12,14 +12,16 @@ test "a shove colors its own band, for its own ballast" {
 }
 
 test "a replay doesn't count, but a stall does" {
-  expect Logbook(small_mine(), shoves: [empty_at(7), empty_at(7), empty_at(19)]).shoves() == 1
+  expect Logbook(small_mine(), shoves: [empty_at(7), empty_at(7), empty_at(19)]).score() == 1
   stalled = Logbook(small_mine(), shoves: [empty_at(21)])
-  expect stalled.shoves() == 1 and stalled.missing_gems().size == 3
+  expect stalled.score() == 1 and stalled.missing_gems().size == 3
 }
 
 test "a mine is complete once every chamber has been visited" {
   var book = Logbook(small_mine(), shoves: [empty_at(50), empty_at(7)])
   expect book.missing_gems().map(gem => gem.chamber) == [5] and not book.is_complete()
   book.record(Launch { strength: 30, ballast: :iron })
-  expect book.is_complete()
+  expect book.is_complete() and book.score() == 3
+  book.record(empty_at(21))
+  expect book.score() == 3
 }

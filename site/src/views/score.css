@@ -1,0 +1,17 @@
+.tally { display: flex; align-items: center; gap: 0.9rem; color: var(--muted-foreground); white-space: nowrap; }
+.tally strong { color: var(--foreground); }
+.tally svg { width: auto; height: 1.25rem; }
+.pip { opacity: 0.2; transition: opacity 0.4s; }
+.pip.found { opacity: 1; }
+
+.notice { display: flex; align-items: center; justify-content: center; gap: 0.8rem; min-height: 3.6rem; padding: 0.4rem 1rem; color: var(--brass); }
+.notice p { margin: 0; color: var(--foreground); }
+.notice :global(svg), .notice button { flex: none; }
+.won { background: linear-gradient(90deg, #3a2414, #6b4416, #3a2414); }
+.won strong { font: 700 1.15rem var(--font-heading); }
+.won .stars { font-size: 1.8rem; animation: celebrate 0.7s cubic-bezier(0.2, 1.8, 0.5, 1); }
+
+.stars { color: #ffffff30; line-height: 1; white-space: nowrap; }
+.earned { color: #ffd23f; }
+
+@keyframes celebrate { from { scale: 0; } }

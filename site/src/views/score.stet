@@ -1,0 +1,55 @@
+// How the player is doing in this mine.
+import icons { Icon }
+import ../game
+import ../jewels { Jewel }
+import ../levels { Level, advice }
+import ./paint { GemShape, Tinted }
+
+pub view Tally() {
+  <div class="tally">
+    <svg viewBox="-21 -18 {42 * game.mine.gems.size} 40" aria-hidden="true">
+      for i, gem in game.mine.gems {
+        <Tinted tint={Jewel.all[i].color()} transform="translate({42 * i} 0)">
+          <g class="pip" class.found={game.lit_chambers.has(gem.chamber)}><GemShape/></g>
+        </Tinted>
+      }
+    </svg>
+    <span><strong>"{game.lit_chambers.size} of {game.mine.gems.size}"</strong>" chambers"</span>
+    <span><strong>{game.book.score().with_noun("shove")}</strong>", par {game.level.par()}"</span>
+  </div>
+}
+
+// This is the bar under the map.
+pub view Notice() {
+  <div class="notice" class.won={game.book.is_complete()} role="status">
+    if game.book.is_complete() {
+      <Victory/>
+    } else {
+      <Icon name={icons.hard_hat}/>
+      <p>{advice(game.level)}</p>
+    }
+  </div>
+}
+
+view Victory() {
+  <Stars count={game.level.stars(game.book.score())}/>
+  <p><strong>"Every chamber visited, in {game.book.score().with_noun("shove")}!"</strong></p>
+  if game.next_level is some(next) {
+    <button class="primary" on.click={enter(next)}>
+      "Next mine"<Icon name={icons.arrow_right}/>
+    </button>
+  } else {
+    <p>"That's all {Level.all.size} mines. The mountain is yours."</p>
+  }
+}
+
+fn enter(level: Level) {
+  game.enter(level)
+  Window.focus("shove")
+}
+
+pub view Stars(count: Int) {
+  <span class="stars" role="img" aria-label="{count} of 3 stars">
+    for star in 1..=3 { <span class.earned={star <= count}>"★"</span> }
+  </span>
+}

@@ -1,0 +1,73 @@
+import test_tabs { BrowserTab, css, open_tab, wait }
+import ../playing { colored_notches, shove }
+
+with test_tabs
+
+fn tally(tab: BrowserTab) -> Text { tab.texts(css(".tally span")).join("; ") }
+
+test "a stall counts as a shove, and a replay doesn't" {
+  tab = open_tab("/")
+  expect tally(tab) == "0 of 3 chambers; 0 shoves, par 4"
+  for strength in [24, 24, 20, 19] { shove(tab, strength) }
+  expect tally(tab) == "1 of 3 chambers; 2 shoves, par 4" and tab.count(css(".pip.found")) == 1
+}
+
+test "visiting every chamber wins, and leads to the next mine" {
+  tab = open_tab("/")
+  for strength in [24, 30, 3, 50] { shove(tab, strength) }
+  expect not tab.is_visible("Next mine")
+  for strength in [10, 19] { shove(tab, strength) }
+  expect tab.is_visible("Every chamber visited, in 5 shoves!")
+  expect tab.attribute(css(".won .stars"), "aria-label") == "2 of 3 stars"
+  expect tab.count(css(".won .earned")) == 2
+
+  tab.click("Next mine")
+  expect tab.is_visible("2. The Long Drop") and tab.is_focused("Shove")
+  expect tally(tab) == "0 of 4 chambers; 0 shoves, par 6" and colored_notches(tab).is_empty()
+  tab.reload()
+  expect tab.is_visible("2. The Long Drop")
+}
+
+test "starting over asks first, and calls off a ride" {
+  tab = open_tab("/")
+  shove(tab, 24)
+  tab.click("Start over")
+  tab.click("Cancel")
+  expect colored_notches(tab).size == 9
+
+  tab.click("Replay")
+  tab.click("Start over")
+  tab.click("Wipe the dial")
+  wait(10s)
+  expect tally(tab) == "0 of 3 chambers; 0 shoves, par 4" and colored_notches(tab).is_empty()
+}
+
+test "two tabs that ride at once both keep their shoves, through a reload" {
+  (one, other) = (open_tab("/"), open_tab("/"))
+  other.type("Strength", "50")
+  one.click("Shove")
+  other.click("Shove")
+  wait(6s)
+  one.reload()
+  for tab in [one, other] {
+    expect colored_notches(tab) == playing.notches(20, 28) + playing.notches(36, 60)
+  }
+}
+
+test "a save with a notch that doesn't exist is set aside" {
+  tab = open_tab("/")
+  save = `{"attempts":{"first_shift":{"shoves":[{"strength":NOTCH,"ballast":"empty"}]}}}`
+  tab.store(:local, "progress", save.replace("NOTCH", "60"))
+  expect colored_notches(tab).size == 25
+  tab.store(:local, "progress", save.replace("NOTCH", "61"))
+  tab.reload()
+  shove(tab, 24)
+  expect colored_notches(tab) == playing.notches(20, 28)
+}
+
+test "the game can still be played when nothing can be saved" {
+  tab = open_tab("/")
+  tab.set_storage_full(true)
+  for strength in [10, 24, 50] { shove(tab, strength) }
+  expect tab.is_visible("Every chamber visited, in 3 shoves!")
+}

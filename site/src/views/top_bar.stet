@@ -1,0 +1,30 @@
+import icons { Icon }
+import widgets/dialog
+import ../game
+import ./score { Tally }
+
+pub view TopBar() {
+  <header>
+    <h1>"The Cart Chooses"</h1>
+    <span class="level">"{game.level.number()}. {game.level.title}"</span>
+    <div class="score"><Tally/></div>
+    <div class="tools">
+      <button
+        class="ghost icon"
+        aria-label="Start over"
+        data-tip="Start this mine over"
+        disabled={game.book.bands.is_empty()}
+        on.click={await start_over()}
+      >
+        <Icon name={icons.rotate_ccw}/>
+      </button>
+    </div>
+  </header>
+}
+
+fn start_over() {
+  detail = "The dial's colors are wiped and the chambers go dark. Your best score is kept."
+  if await dialog.confirm("Start this mine over?", detail: detail, accept: "Wipe the dial") {
+    game.start_over()
+  }
+}
