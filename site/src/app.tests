@@ -1,10 +1,30 @@
 import test_tabs { css, open_tab }
-import ./levels
+import ./levels { Level }
+import ./playing { load, shove }
 
 with test_tabs
 
-test "the first mine is drawn, with rails for each of its tracks" {
+test "the first mine is drawn with its tracks, signs, ore and chambers" {
   tab = open_tab("/")
-  tracks = levels.Level.first_shift.mine().maze.places.sum(place => place.feature.exits().size)
-  expect (tab.attribute(css(".rails"), "d") else "").bytes.count(c => c == 'M') == tracks
+  expect (tab.attribute(css(".rails"), "d") else "").bytes.count(c => c == 'M') == 10
+  expect tab.texts(css(".sign.fork")) == ["28", "37", "17"]
+    and tab.texts(css(".sign.gap")) == ["40"]
+  expect tab.texts(css(".map .label")) == ["+80 kg", "Ruby", "Emerald", "Sapphire"]
+}
+
+test "the whole game can be played to its end" {
+  set_time_limit(2m)
+  tab = open_tab("/")
+  tab.set_frame_rate(10)
+  for level in Level.all {
+    for gem in level.mine().gems {
+      load(tab, gem.launch.ballast)
+      shove(tab, gem.launch.strength)
+    }
+
+    expect tab.count(css(".visited")) == level.chambers and tab.count(css(".won .earned")) == 3
+    if level != :mother_lode { tab.click("Next mine") }
+  }
+
+  expect tab.is_visible("That's all 12 mines. The mountain is yours.")
 }

@@ -7,6 +7,8 @@
 //     7–18   Sapphire                          29–35  Emerald, by dropping through the gap
 //     19     stalls short of the Emerald       36–60  Ruby
 import test_tabs { BrowserTab, css, wait }
+import ./levels { Level }
+import ./rules/cart { Ballast }
 
 pub fn shove(tab: BrowserTab, strength: Int) {
   tab.type("Strength", "{strength}")
@@ -14,6 +16,13 @@ pub fn shove(tab: BrowserTab, strength: Int) {
   wait(600ms)
   tab.click("Skip")
 }
+
+pub fn enter(tab: BrowserTab, level: Level) {
+  tab.click(css(".level"))
+  tab.click(css(".mine-{level.name}"))
+}
+
+pub fn load(tab: BrowserTab, ballast: Ballast) { tab.click("{ballast.label}, {ballast.weight} kg") }
 
 pub fn colored_notches(tab: BrowserTab) -> List<Int> {
   notches(1, 60).filter(notch => tab.count(css(".notch.colored[data-notch='{notch}']")) == 1)

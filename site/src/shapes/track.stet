@@ -1,6 +1,6 @@
 // The curve that the rails follow between two places. The rules only know its two ends.
 import ../rules/maze { Maze, Place, Split }
-import ./point { Point, eased, mix }
+import ./point { Point, eased, line_through, mix }
 
 const ramp_length = 48.0
 const ramp_height = 14.0
@@ -34,6 +34,10 @@ pub fn all_tracks(maze: Maze) -> List<Track> {
   }
 
   tracks
+}
+
+pub fn all_rails(maze: Maze) -> Text {
+  all_tracks(maze).map(track => line_through(track.points())).join("")
 }
 
 // The curve is level at both ends, apart from a ramp, so tracks meet smoothly.

@@ -1,8 +1,8 @@
 // The parts of the map that never change: the sky, the rock, the tunnels and the rails.
 import ../rules/maze { Maze }
-import ../shapes/point { Point, line_through }
+import ../shapes/point { Point }
 import ../shapes/rock { overhang }
-import ../shapes/track { all_tracks }
+import ../shapes/track { all_rails }
 
 pub view Scenery(maze: Maze) {
   <Sky maze={maze}/>
@@ -56,7 +56,7 @@ view Mountain(maze: Maze) {
 
 view Tunnels(maze: Maze) {
   live hollows = rock.hollows(maze).join("")
-  live rails = all_tracks(maze).map(track => line_through(track.points())).join("")
+  live rails = all_rails(maze)
 
   // The dark is drawn over the walls, which hides them wherever two hollows meet.
   <g clip-path="url(#mountain)">

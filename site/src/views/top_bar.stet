@@ -1,12 +1,18 @@
 import icons { Icon }
 import widgets/dialog
 import ../game
+import ./mine_list { MineList }
 import ./score { Tally }
 
 pub view TopBar() {
+  var is_choosing_mine = false
+
   <header>
     <h1>"The Cart Chooses"</h1>
-    <span class="level">"{game.level.number()}. {game.level.title}"</span>
+    <button class="level" aria-haspopup="dialog" on.click={@is_choosing_mine = true}>
+      "{game.level.number()}. {game.level.title}"
+      <Icon name={icons.chevron_down}/>
+    </button>
     <div class="score"><Tally/></div>
     <div class="tools">
       <button
@@ -20,6 +26,7 @@ pub view TopBar() {
       </button>
     </div>
   </header>
+  if @is_choosing_mine { <MineList on.close={@is_choosing_mine = false}/> }
 }
 
 fn start_over() {

@@ -1,0 +1,59 @@
+// The dialog for choosing a mine. None of them is locked.
+import widgets/dialog
+import ../game
+import ../jewels { Jewel }
+import ../levels { Level }
+import ../rules/logbook { Logbook }
+import ../shapes/rock
+import ../shapes/track { all_rails }
+import ./paint { Tinted }
+import ./score { Stars }
+
+pub view MineList(on.close) {
+  <dialog.Dialog class="mine-list" aria-label="Mines" on.close={on.close()}>
+    <header>
+      <h2>"Choose a mine"</h2>
+      <button class="ghost" on.click={on.close()}>"Close"</button>
+    </header>
+    <div class="mines">
+      for level in Level.all {
+        <button
+          class="plain mine mine-{level.name}"
+          class.current={level == game.level}
+          autofocus={level == game.level}
+          on.click={
+            game.enter(level)
+            on.close()
+          }
+        >
+          <Sketch book={game.progress.logbook(level)}/>
+          <strong>"{level.number()}. {level.title}"</strong>
+          if game.progress.best(level) is some(best) {
+            <small><Stars count={level.stars(best)}/>" {best.with_noun("shove")}"</small>
+          } else {
+            <small>"{level.chambers} chambers"</small>
+          }
+        </button>
+      }
+    </div>
+  </dialog.Dialog>
+}
+
+view Sketch(book: Logbook) {
+  live size = rock.map_size(book.mine.maze)
+
+  <svg viewBox="60 100 {@size.x - 90.0} {@size.y - 110.0}" aria-hidden="true">
+    <path d={all_rails(book.mine.maze)}/>
+    for i, gem in book.mine.gems {
+      place = book.mine.maze.places[gem.chamber]
+      <Tinted tint={Jewel.all[i].color()}>
+        <circle
+          class.lit={book.has_visited(gem.chamber)}
+          cx={place.x}
+          cy={place.y}
+          r={@size.y / 20.0}
+        />
+      </Tinted>
+    }
+  </svg>
+}
