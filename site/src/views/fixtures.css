@@ -5,7 +5,7 @@ text { text-anchor: middle; dominant-baseline: central; font-weight: 700; }
 .blade { fill: var(--brass); transition: rotate 0.3s cubic-bezier(0.2, 2.4, 0.5, 0.8); }
 .blade.tripped { fill: #fff; }
 .pivot { fill: var(--brass); stroke: #150e16; stroke-width: 2; }
-.arrow { fill: none; stroke: var(--brass); stroke-width: 3.5; stroke-linecap: round; stroke-linejoin: round; }
+.arrow { fill: var(--brass); stroke: #150e16; stroke-width: 2; stroke-linejoin: round; }
 .sign text { fill: #21141e; font-size: 22px; }
 .sign circle { fill: #fbefd8; stroke: #d9822b; stroke-width: 4; }
 .sign rect { fill: #ffd23f; stroke: #21141e; stroke-width: 3; }

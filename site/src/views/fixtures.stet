@@ -32,12 +32,13 @@ view Fork(maze: Maze, at: Int, split: Split, is_tripped: Bool) {
   live fast = Track(maze, at, split.fast)
   live open = Track(maze, at, if is_tripped { split.fast } else { split.slow })
 
-  for along in [42.0, 55.0, 68.0] key along.to_fixed(0) {
+  // The arrows lie on the rails themselves, so they can't be taken for the other branch's.
+  for along in [58.0, 72.0, 86.0] key along.to_fixed(0) {
     x = @fast.start.x + along
     <path
       class="arrow"
       transform="translate({along} {@fast.at(x).y - @fast.start.y}) rotate({@fast.angle_at(x).to_degrees()})"
-      d="M-4-23l7 7-7 7"
+      d="M-8-9h8l9 11-9 11h-8l9-11Z"
     />
   }
   <path class="post" d="M0 0V-50"/>
