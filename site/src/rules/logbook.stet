@@ -58,7 +58,11 @@ pub fn Logbook.is_complete(self) -> Bool {
 
 // This counts shoves, up to the one that visited the last chamber. Exploring after that is free.
 pub fn Logbook.score(self) -> Int {
-  if not @is_complete() { return @bands.size }
+  if @is_complete() { @latest_find() } else { @bands.size }
+}
+
+// The number of the latest shove that visited a new chamber, or 0 if none has.
+pub fn Logbook.latest_find(self) -> Int {
   finds = @mine.gems.filter_map(gem => @bands.find_where(band => visits(band.route, gem.chamber)))
   finds.max().map(last => last + 1) else 0
 }

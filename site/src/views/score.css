@@ -6,6 +6,7 @@
 
 .notice { display: flex; align-items: center; justify-content: center; gap: 0.8rem; min-height: 3.6rem; padding: 0.4rem 1rem; color: var(--brass); }
 .notice p { margin: 0; color: var(--foreground); }
+.notice .hint { color: var(--brass); }
 .notice :global(svg), .notice button { flex: none; }
 .won { background: linear-gradient(90deg, #3a2414, #6b4416, #3a2414); }
 .won strong { font: 700 1.15rem var(--font-heading); }

@@ -1,6 +1,7 @@
 // How the player is doing in this mine.
 import icons { Icon }
 import ../game
+import ../hint { hint }
 import ../jewels { Jewel }
 import ../levels { Level, advice }
 import ./paint { GemShape, Tinted }
@@ -26,7 +27,11 @@ pub view Notice() {
       <Victory/>
     } else {
       <Icon name={icons.hard_hat}/>
-      <p>{advice(game.level)}</p>
+      if hint(game.book) is some(nudge) {
+        <p class="hint">{nudge}</p>
+      } else {
+        <p>{advice(game.level)}</p>
+      }
     }
   </div>
 }

@@ -71,3 +71,14 @@ test "the game can still be played when nothing can be saved" {
   for strength in [10, 24, 50] { shove(tab, strength) }
   expect tab.is_visible("Every chamber visited, in 3 shoves!")
 }
+
+test "three misses in a row bring a hint, which goes once it has worked" {
+  tab = open_tab("/")
+  for strength in [24, 30, 19] { shove(tab, strength) }
+  expect tab.count(css(".hint")) == 0
+  shove(tab, 3)
+  expect tab.texts(css(".hint"))
+    == ["Stuck? For the Ruby, try Empty somewhere from notch 31 to 40."]
+  shove(tab, 38)
+  expect tab.is_visible("✓ Ruby") and tab.count(css(".hint")) == 0
+}
