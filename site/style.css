@@ -11,3 +11,6 @@
   --brass: #f2b04a;
   --font-heading: Rockwell, "Roboto Slab", "Bookman Old Style", Georgia, serif;
 }
+
+dialog header { display: flex; align-items: center; justify-content: space-between; }
+dialog header h2 { margin: 0; }

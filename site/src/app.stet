@@ -1,12 +1,13 @@
 import widgets/dialog
 import widgets/tooltips
+import ./keys
 import ./views/map { MineMap }
 import ./views/panel { Panel }
 import ./views/score { Notice }
 import ./views/top_bar { TopBar }
 
 view Page() {
-  <div class="game dark">
+  <div class="game dark" on.keydown={keys.press(event)}>
     <TopBar/>
     <main>
       <div class="stage">

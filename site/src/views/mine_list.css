@@ -1,6 +1,4 @@
 .mine-list { width: 50rem; max-width: calc(100vw - 1.5rem); }
-header { display: flex; align-items: center; justify-content: space-between; }
-h2 { margin: 0; }
 .mines { display: grid; grid-template-columns: repeat(auto-fill, minmax(min(10rem, 45%), 1fr)); gap: 0.6rem; }
 .mine { display: grid; grid-template-columns: 100%; gap: 0.1rem; padding: 0.6rem; border: 1px solid var(--border); border-radius: var(--radius); background: var(--background); text-align: start; }
 .mine:hover, .mine.current { border-color: var(--brass); }

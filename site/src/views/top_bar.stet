@@ -1,11 +1,13 @@
 import icons { Icon }
 import widgets/dialog
 import ../game
+import ./help { Help }
 import ./mine_list { MineList }
 import ./score { Tally }
 
 pub view TopBar() {
   var is_choosing_mine = false
+  var shows_help = false
 
   <header>
     <h1>"The Cart Chooses"</h1>
@@ -24,8 +26,17 @@ pub view TopBar() {
       >
         <Icon name={icons.rotate_ccw}/>
       </button>
+      <button
+        class="ghost icon"
+        aria-label="Help"
+        data-tip="How to play"
+        on.click={@shows_help = true}
+      >
+        <Icon name={icons.circle_question_mark}/>
+      </button>
     </div>
   </header>
+  if @shows_help { <Help on.close={@shows_help = false}/> }
   if @is_choosing_mine { <MineList on.close={@is_choosing_mine = false}/> }
 }
 

@@ -1,0 +1,38 @@
+import widgets/dialog
+import widgets/shortcuts
+import ../keys
+
+pub view Help(on.close) {
+  <dialog.Dialog class="help" aria-label="How to play" on.close={on.close()}>
+    <header>
+      <h2>"How to play"</h2>
+      <button class="ghost" on.click={on.close()}>"Close"</button>
+    </header>
+    <p>
+      "Nobody steers in this mine. Set the strength and the ballast, give the cart a shove, and try to visit every chamber."
+    </p>
+    <dl class="legend">
+      <dt>"Forks"</dt>
+      <dd>
+        "A cart at or over the speed on a round sign follows the arrows. A slower one goes the other way."
+      </dd>
+      <dt>"Gaps"</dt>
+      <dd>
+        "A cart at or over the speed on a yellow sign clears the gap. A slower one drops to the track below."
+      </dd>
+      <dt>"Hills and ore"</dt>
+      <dd>"Both cost speed, and a cart that runs out of it stalls."</dd>
+      <dt>"Ballast"</dt>
+      <dd>
+        "A heavy cart leaves the spring more slowly, but loses less speed to ore and to the rails."
+      </dd>
+      <dt>"The dial"</dt>
+      <dd>
+        "Each run colors every notch that takes the same route with that ballast. Turn to one to see its route, or replay it for free."
+      </dd>
+      <dt>"Stars"</dt>
+      <dd>"Finish a mine within par to earn all three."</dd>
+    </dl>
+    <shortcuts.Sheet class="wide-only" commands={keys.commands}/>
+  </dialog.Dialog>
+}
