@@ -35,6 +35,8 @@ pub var ride: Ride? = none
 var ride_seconds = 0.0
 pub live pose = @ride?.pose_at(@ride_seconds)
 pub live legs_done = @pose?.legs_done else 0
+live ride_length = @ride?.last_pose().seconds else 0.0
+pub live has_stopped = @ride_seconds >= @ride_length
 
 // These are the legs that the rolling cart has set out on so far.
 pub live legs_begun: Route = if @ride is some(ride) {
@@ -109,6 +111,6 @@ task roll {
     // A hidden tab gets no frames, and the ride waits for it to come back.
     @ride_seconds += min(now - last_frame, 100.0) / 1000.0
     last_frame = now
-    if @ride_seconds > (@ride?.last_pose().seconds else 0.0) + rest_seconds { finish_ride() }
+    if @ride_seconds > @ride_length + rest_seconds { finish_ride() }
   }
 }

@@ -1,6 +1,7 @@
 import icons { Icon }
 import widgets/dialog
 import ../game
+import ../sound
 import ./help { Help }
 import ./mine_list { MineList }
 import ./score { Tally }
@@ -8,6 +9,7 @@ import ./score { Tally }
 pub view TopBar() {
   var is_choosing_mine = false
   var shows_help = false
+  live muting = if sound.is_on { "Mute" } else { "Unmute" }
 
   <header>
     <h1>"The Cart Chooses"</h1>
@@ -25,6 +27,9 @@ pub view TopBar() {
         on.click={await start_over()}
       >
         <Icon name={icons.rotate_ccw}/>
+      </button>
+      <button class="ghost icon" aria-label={@muting} data-tip={@muting} on.click={sound.toggle()}>
+        <Icon name={if sound.is_on { icons.volume_2 } else { icons.volume_x }}/>
       </button>
       <button
         class="ghost icon"
