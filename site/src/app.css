@@ -2,3 +2,12 @@
 main { display: grid; grid-template: minmax(0, 1fr) / minmax(0, 1fr) 21rem; }
 .stage { display: grid; grid-template: minmax(0, 1fr) auto / minmax(0, 1fr); }
 .viewport { position: relative; overflow: hidden; }
+
+@media (max-width: 50rem) and (orientation: portrait) {
+  .game { display: block; height: auto; }
+  main { display: block; }
+  .viewport { height: min(80vw, 55dvh); }
+}
+
+/* The map's zoom buttons go in the one corner that never has a chamber. */
+.viewport :global(:has(> button[aria-label="Zoom in"])) { right: auto; left: 0.5rem; }

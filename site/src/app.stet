@@ -5,13 +5,14 @@ import ./views/map { MineMap }
 import ./views/panel { Panel }
 import ./views/score { Notice }
 import ./views/top_bar { TopBar }
+import ./game
 
 view Page() {
   <div class="game dark" on.keydown={keys.press(event)}>
     <TopBar/>
     <main>
       <div class="stage">
-        <div class="viewport"><MineMap/></div>
+        <div class="viewport"><MineMap key={game.level.name}/></div>
         <Notice/>
       </div>
       <Panel/>

@@ -15,6 +15,9 @@ test "the first mine is drawn with its tracks, signs, ore and chambers" {
 test "the whole game can be played to its end" {
   set_time_limit(2m)
   tab = open_tab("/")
+
+  // Both of these only make the test quicker.
+  tab.click("Mute")
   tab.set_frame_rate(10)
   for level in Level.all {
     for gem in level.mine().gems {
@@ -27,4 +30,14 @@ test "the whole game can be played to its end" {
   }
 
   expect tab.is_visible("That's all 12 mines. The mountain is yours.")
+}
+
+test "on a phone, the map and the Shove button are on the screen together" {
+  tab = open_tab("/")
+  playing.enter(tab, :old_workings)
+  for (width, height) in [(360, 740), (740, 360)] {
+    tab.resize(width, height)
+    button = tab.bounding_box("Shove")
+    expect button.y + button.height <= F64(height) and not tab.overflows_horizontally(css("html"))
+  }
 }

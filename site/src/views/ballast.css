@@ -1,4 +1,4 @@
-.ballasts { display: grid; gap: 0.2rem; }
+.ballasts { container-type: inline-size; display: grid; gap: 0.2rem; }
 h3 { margin: 0 0 0.1rem; font: 0.7rem var(--font-sans); letter-spacing: 0.06em; text-transform: uppercase; color: var(--muted-foreground); }
 
 button {
@@ -17,3 +17,8 @@ small { color: var(--muted-foreground); white-space: nowrap; }
 
 .strip { width: 100%; height: 0.8rem; border-radius: 3px; background: #352b38; }
 .cursor { stroke: #fff; stroke-width: 0.6; }
+
+@container (max-width: 14rem) {
+  button { grid-template-columns: 1fr auto; }
+  .strip { grid-column: 1 / -1; height: 0.5rem; }
+}

@@ -1,7 +1,7 @@
 .dial { position: relative; border-radius: var(--radius); }
 .dial:has(input:focus-visible) { outline: 2px solid var(--ring); }
 .face { display: block; width: 100%; cursor: pointer; touch-action: none; user-select: none; }
-.nudges { position: absolute; bottom: 0; left: 50%; display: flex; gap: 0.5rem; translate: -50%; }
+.nudges { position: relative; display: flex; gap: 0.5rem; width: fit-content; margin: -11% auto 0; }
 .nudges button { border-radius: 50%; touch-action: manipulation; }
 
 .notch { stroke-width: 5.8; }

@@ -16,3 +16,10 @@
 .earned { color: #ffd23f; }
 
 @keyframes celebrate { from { scale: 0; } }
+
+@media (max-width: 66rem) {
+  .tally { display: grid; gap: 0; font-size: 0.8rem; line-height: 1.3; text-align: end; }
+  .tally svg { display: none; }
+  .notice, .won strong { font-size: 0.85rem; }
+  .won .stars { font-size: 1.3rem; }
+}

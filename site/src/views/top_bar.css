@@ -2,3 +2,15 @@ header { display: flex; align-items: center; gap: 0.2rem 1rem; padding: 0.45rem 
 h1 { margin: 0; font-size: 1.45rem; color: var(--brass); white-space: nowrap; }
 .score { margin-inline: auto; }
 .tools { display: flex; }
+
+@media (max-width: 50rem) {
+  header { padding-inline: 0.7rem; }
+  h1 { font-size: 1.2rem; }
+}
+
+@media (max-width: 50rem) and (orientation: portrait) {
+  header { display: grid; grid-template: "title tools" "level score" / auto auto; column-gap: 0; justify-content: space-between; }
+  .level { grid-area: level; justify-self: start; }
+  .score { grid-area: score; margin-inline-end: 0; }
+  .tools { grid-area: tools; justify-self: end; }
+}
