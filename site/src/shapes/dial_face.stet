@@ -18,6 +18,11 @@ pub fn notch_at(point: Point) -> Strength {
   (top_notch + from_top / step).round().to_int_clamped(low: 1, high: notches)
 }
 
+// A press in the hub doesn't grab the needle, since it was probably meant for a button there.
+pub fn is_in_hub(point: Point) -> Bool {
+  (point.x - center.x).hypot(min(point.y - center.y, 0.0)) < 75.0
+}
+
 pub fn notch_mark(notch: Int) -> Text {
   angle = angle_of(F64(notch))
   line_through([center.toward(angle, 100.0), center.toward(angle, 130.0)])

@@ -34,13 +34,16 @@ pub view Dial() {
   </div>
 }
 
+fn point_on_face(event: PointerEvent) -> Point {
+  scale = dial_face.width / event.width
+  Point(event.x * scale, event.y * scale)
+}
+
 view Face() {
   var held_by: Int? = none
 
   fn turn(event: PointerEvent) {
-    if @held_by != event.id or event.width <= 0.0 { return }
-    scale = dial_face.width / event.width
-    game.set_strength(dial_face.notch_at(Point(event.x * scale, event.y * scale)))
+    if @held_by == event.id { game.set_strength(dial_face.notch_at(point_on_face(event))) }
   }
 
   <svg
@@ -48,7 +51,7 @@ view Face() {
     viewBox="0 0 {dial_face.width} {dial_face.height}"
     aria-hidden="true"
     on.pointerdown={
-      if event.button == 0 { @held_by = event.id }
+      if event.button == 0 and not dial_face.is_in_hub(point_on_face(event)) { @held_by = event.id }
       turn(event)
     }
     on.pointermove={turn(event)}

@@ -51,3 +51,12 @@ test "the needle follows the pointer only while it's held down" {
   tab.point_at(css(".face"), 0.9 * face.width, 0.66 * face.height)
   expect tab.value("Strength") == "8"
 }
+
+test "a press that just misses a button doesn't swing the needle" {
+  tab = open_tab("/")
+  face = tab.bounding_box(css(".face"))
+  tab.point_at(css(".face"), 0.66 * face.width, 0.9 * face.height)
+  tab.pointer_down()
+  tab.pointer_up()
+  expect tab.value("Strength") == "24"
+}
