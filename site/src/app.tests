@@ -1,11 +1,11 @@
-import test_tabs { css, open_tab }
+import test_tabs { css }
 import ./levels { Level }
-import ./playing { load, shove }
+import ./playing { load, open_game, shove }
 
 with test_tabs
 
 test "the first mine is drawn with its tracks, signs, ore and chambers" {
-  tab = open_tab("/")
+  tab = open_game()
   expect (tab.attribute(css(".rails"), "d") else "").bytes.count(c => c == 'M') == 10
   expect tab.texts(css(".sign.fork")) == ["28", "37", "17"]
     and tab.texts(css(".sign.gap")) == ["40"]
@@ -14,10 +14,7 @@ test "the first mine is drawn with its tracks, signs, ore and chambers" {
 
 test "the whole game can be played to its end" {
   set_time_limit(2m)
-  tab = open_tab("/")
-
-  // Both of these only make the test quicker.
-  tab.click("Mute")
+  tab = open_game()
   tab.set_frame_rate(10)
   for level in Level.all {
     for gem in level.mine().gems {
@@ -33,7 +30,7 @@ test "the whole game can be played to its end" {
 }
 
 test "on a phone, the map and the Shove button are on the screen together" {
-  tab = open_tab("/")
+  tab = open_game()
   playing.enter(tab, :old_workings)
   for (width, height) in [(360, 740), (740, 360)] {
     tab.resize(width, height)

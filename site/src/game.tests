@@ -1,10 +1,10 @@
-import test_tabs { becomes_true, css, open_tab, wait }
-import ./playing { colored_notches }
+import test_tabs { becomes_true, css, wait }
+import ./playing { colored_notches, open_game }
 
 with test_tabs
 
 test "the cart scoops ore on its way, and the dial is only colored once it has arrived" {
-  tab = open_tab("/")
+  tab = open_game()
   tab.type("Strength", "18")
   tab.click("Shove")
   expect tab.texts(css(".reading")) == ["28 km/h · 120 kg"] and tab.count(css(".scooped")) == 0
@@ -19,7 +19,7 @@ test "the cart scoops ore on its way, and the dial is only colored once it has a
 }
 
 test "a fast cart trips the forks, which then spring back" {
-  tab = open_tab("/")
+  tab = open_game()
   tab.type("Strength", "50")
   tab.click("Shove")
   expect becomes_true(5s, () => tab.count(css(".tripped")) == 2)
@@ -28,13 +28,13 @@ test "a fast cart trips the forks, which then spring back" {
 }
 
 test "a double click starts one ride, and doesn't skip it" {
-  tab = open_tab("/")
+  tab = open_game()
   tab.double_click(css("#shove"))
   expect tab.is_visible("Skip") and colored_notches(tab).is_empty()
 }
 
 test "changing the controls during a ride records the shove that was really made" {
-  tab = open_tab("/")
+  tab = open_game()
   tab.click("Shove")
   tab.type("Strength", "50")
   expect colored_notches(tab) == playing.notches(20, 28)

@@ -6,9 +6,16 @@
 //     1–6    stalls short of the Sapphire      20–28  Emerald, by the lower fork
 //     7–18   Sapphire                          29–35  Emerald, by dropping through the gap
 //     19     stalls short of the Emerald       36–60  Ruby
-import test_tabs { BrowserTab, css, wait }
+import test_tabs { BrowserTab, css, open_tab, wait }
 import ./levels { Level }
 import ./rules/cart { Ballast }
+
+// Sound would move a test to Chromium, which is far slower, so only sound.tests plays with it.
+pub fn open_game() -> BrowserTab {
+  tab = open_tab("/")
+  if tab.is_visible("Mute") { tab.click("Mute") }
+  tab
+}
 
 pub fn shove(tab: BrowserTab, strength: Int) {
   tab.type("Strength", "{strength}")

@@ -1,10 +1,10 @@
-import test_tabs { css, open_tab }
-import ../playing { colored_notches, shove }
+import test_tabs { css }
+import ../playing { colored_notches, open_game, shove }
 
 with test_tabs
 
 test "a shove colors the whole range that shares its route, and no more" {
-  tab = open_tab("/")
+  tab = open_game()
   expect colored_notches(tab).is_empty()
   shove(tab, 24)
   expect colored_notches(tab) == playing.notches(20, 28)
@@ -14,7 +14,7 @@ test "a shove colors the whole range that shares its route, and no more" {
 }
 
 test "each ballast has its own colors, and its own strip" {
-  tab = open_tab("/")
+  tab = open_game()
   shove(tab, 24)
   tab.click("Iron, 320 kg")
   expect colored_notches(tab).is_empty() and tab.texts(css(".face .speed")) == ["20 km/h"]
@@ -27,7 +27,7 @@ test "each ballast has its own colors, and its own strip" {
 }
 
 test "the buttons move a notch at a time, and stop at the ends" {
-  tab = open_tab("/")
+  tab = open_game()
   tab.type("Strength", "59")
   tab.click("Stronger")
   tab.click("Stronger")
@@ -39,7 +39,7 @@ test "the buttons move a notch at a time, and stop at the ends" {
 }
 
 test "the needle follows the pointer only while it's held down" {
-  tab = open_tab("/")
+  tab = open_game()
   face = tab.bounding_box(css(".face"))
   tab.point_at(css(".face"), 0.51 * face.width, 0.1 * face.height)
   expect tab.value("Strength") == "24"
@@ -53,7 +53,7 @@ test "the needle follows the pointer only while it's held down" {
 }
 
 test "a press that just misses a button doesn't swing the needle" {
-  tab = open_tab("/")
+  tab = open_game()
   face = tab.bounding_box(css(".face"))
   tab.point_at(css(".face"), 0.66 * face.width, 0.9 * face.height)
   tab.pointer_down()

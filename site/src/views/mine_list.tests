@@ -1,10 +1,10 @@
-import test_tabs { css, open_tab, wait }
-import ../playing { colored_notches, enter, shove }
+import test_tabs { css, wait }
+import ../playing { colored_notches, enter, open_game, shove }
 
 with test_tabs
 
 test "the list keeps a mine's best score, through better and worse tries" {
-  tab = open_tab("/")
+  tab = open_game()
   tries: List<(List<Int>, Int)> = [
     ([19, 10, 24, 50], 4),
     ([10, 24, 50], 3),
@@ -21,7 +21,7 @@ test "the list keeps a mine's best score, through better and worse tries" {
 }
 
 test "leaving during a ride records it in the mine where it began" {
-  tab = open_tab("/")
+  tab = open_game()
   tab.click("Shove")
   enter(tab, :mother_lode)
   wait(10s)

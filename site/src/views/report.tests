@@ -1,10 +1,10 @@
-import test_tabs { css, open_tab }
-import ../playing { shove }
+import test_tabs { css }
+import ../playing { open_game, shove }
 
 with test_tabs
 
 test "the report tells what happens at each place" {
-  tab = open_tab("/")
+  tab = open_game()
   shove(tab, 18)
   expect tab.texts(css(".headline")) == ["Notches 7–18: Sapphire"]
   expect tab.texts(css(".report li"))
@@ -12,7 +12,7 @@ test "the report tells what happens at each place" {
 }
 
 test "the report follows the dial across a range, and gives nothing away beyond it" {
-  tab = open_tab("/")
+  tab = open_game()
   shove(tab, 29)
   expect tab.texts(css(".report li")).last() == "Gap 40 drops at 31 km/h"
   tab.type("Strength", "35")
@@ -25,7 +25,7 @@ test "the report follows the dial across a range, and gives nothing away beyond 
 }
 
 test "a stall is reported" {
-  tab = open_tab("/")
+  tab = open_game()
   shove(tab, 19)
   expect tab.texts(css(".headline")) == ["Notch 19: a stall"]
 }

@@ -1,5 +1,5 @@
-import test_tabs { BrowserTab, css, open_tab }
-import ../playing { shove }
+import test_tabs { BrowserTab, css }
+import ../playing { open_game, shove }
 
 with test_tabs
 
@@ -13,7 +13,7 @@ fn passes(tab: BrowserTab, x: F64, y: F64) -> Bool {
 }
 
 test "the map shows the route of whichever colored notch the dial is on" {
-  tab = open_tab("/")
+  tab = open_game()
   shove(tab, 24)
   shove(tab, 32)
 
@@ -28,7 +28,7 @@ test "the map shows the route of whichever colored notch the dial is on" {
 }
 
 test "a ribbon, its notches and its gem have one color" {
-  tab = open_tab("/")
+  tab = open_game()
   shove(tab, 50)
   ruby = tab.attribute(css("g:has(> .visited)"), "style")
   expect ruby is not none
@@ -37,7 +37,7 @@ test "a ribbon, its notches and its gem have one color" {
 }
 
 test "a cart that's exactly at a sign's speed is shown going the fast way" {
-  tab = open_tab("/")
+  tab = open_game()
   shove(tab, 19)
   expect tab.texts(css(".speed-tag")) == ["27 < 28", "17 ≥ 17"]
   expect tab.texts(css(".speed-tag.fast")) == ["17 ≥ 17"]

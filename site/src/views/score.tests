@@ -1,19 +1,19 @@
-import test_tabs { BrowserTab, css, open_tab, wait }
-import ../playing { colored_notches, shove }
+import test_tabs { BrowserTab, css, wait }
+import ../playing { colored_notches, open_game, shove }
 
 with test_tabs
 
 fn tally(tab: BrowserTab) -> Text { tab.texts(css(".tally span")).join("; ") }
 
 test "a stall counts as a shove, and a replay doesn't" {
-  tab = open_tab("/")
+  tab = open_game()
   expect tally(tab) == "0 of 3 chambers; 0 shoves, par 4"
   for strength in [24, 24, 20, 19] { shove(tab, strength) }
   expect tally(tab) == "1 of 3 chambers; 2 shoves, par 4" and tab.count(css(".pip.found")) == 1
 }
 
 test "visiting every chamber wins, and leads to the next mine" {
-  tab = open_tab("/")
+  tab = open_game()
   for strength in [24, 30, 3, 50] { shove(tab, strength) }
   expect not tab.is_visible("Next mine")
   for strength in [10, 19] { shove(tab, strength) }
@@ -29,7 +29,7 @@ test "visiting every chamber wins, and leads to the next mine" {
 }
 
 test "starting over asks first, and calls off a ride" {
-  tab = open_tab("/")
+  tab = open_game()
   shove(tab, 24)
   tab.click("Start over")
   tab.click("Cancel")
@@ -43,7 +43,7 @@ test "starting over asks first, and calls off a ride" {
 }
 
 test "two tabs that ride at once both keep their shoves, through a reload" {
-  (one, other) = (open_tab("/"), open_tab("/"))
+  (one, other) = (open_game(), open_game())
   other.type("Strength", "50")
   one.click("Shove")
   other.click("Shove")
@@ -55,7 +55,7 @@ test "two tabs that ride at once both keep their shoves, through a reload" {
 }
 
 test "a save with a notch that doesn't exist is set aside" {
-  tab = open_tab("/")
+  tab = open_game()
   save = `{"attempts":{"first_shift":{"shoves":[{"strength":NOTCH,"ballast":"empty"}]}}}`
   tab.store(:local, "progress", save.replace("NOTCH", "60"))
   expect colored_notches(tab).size == 25
@@ -66,14 +66,14 @@ test "a save with a notch that doesn't exist is set aside" {
 }
 
 test "the game can still be played when nothing can be saved" {
-  tab = open_tab("/")
+  tab = open_game()
   tab.set_storage_full(true)
   for strength in [10, 24, 50] { shove(tab, strength) }
   expect tab.is_visible("Every chamber visited, in 3 shoves!")
 }
 
 test "three misses in a row bring a hint, which goes once it has worked" {
-  tab = open_tab("/")
+  tab = open_game()
   for strength in [24, 30, 19] { shove(tab, strength) }
   expect tab.count(css(".hint")) == 0
   shove(tab, 3)
