@@ -1,6 +1,7 @@
 // The mines that the game has, in the order that they're met.
 import ./digging/dig { dig }
 import ./digging/recipe { Recipe }
+import ./rules/maze { Maze, Place }
 import ./rules/mine { Mine }
 
 // The seeds were picked by eye, for mines that look good and are quick to dig.
@@ -51,10 +52,13 @@ fn Level.recipe(self) -> Recipe {
 }
 
 // These are dug when the page is built, so a recipe that can't be met stops the build.
-const mines: List<Mine> =
-  Level.all.map(level => dig(level.recipe()) else panic("can't dig {level.name}"))
+const layouts: List<List<Place>> =
+  Level.all.map(level => dig(level.recipe())?.maze.places else panic("can't dig {level.name}"))
 
-pub fn Level.mine(self) -> Mine { mines[Int(self)] }
+pub fn Level.mine(self) -> Mine {
+  tracks = Maze.of(layouts[Int(self)]) else panic("it was a maze when it was dug")
+  Mine.of(tracks) else panic("it was a mine when it was dug")
+}
 
 pub fn Level.number(self) -> Int { Int(self) + 1 }
 
