@@ -38,3 +38,11 @@ test "on a phone, the map and the Shove button are on the screen together" {
     expect button.y + button.height <= F64(height) and not tab.overflows_horizontally(css("html"))
   }
 }
+
+test "random clicking, typing and reloading never breaks the page" {
+  set_time_limit(2m)
+  tab = open_game()
+  tab.set_frame_rate(10)
+  tab.run_random_steps(80)
+  expect tab.count(css(".notch")) == 60
+}

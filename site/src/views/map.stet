@@ -17,7 +17,8 @@ pub view MineMap() {
 
   var zoom = Zoom()
 
-  // On a phone the whole map is too small to watch a ride on, so the view moves in for it.
+  // A view that's zoomed in follows the cart. A phone is too small to watch a ride any other way,
+  // so there the view moves in by itself.
   task follow_cart {
     restart on game.pose
 
@@ -26,7 +27,9 @@ pub view MineMap() {
     match game.pose {
       some(pose) => {
         scale = if is_phone { @size.x / close_up_width } else { @zoom.scale }
-        @zoom = Zoom(scale: scale, x: pose.at.x / @size.x, y: (pose.at.y - 40.0) / @size.y)
+        if scale > 1.0 {
+          @zoom = Zoom(scale: scale, x: pose.at.x / @size.x, y: (pose.at.y - 40.0) / @size.y)
+        }
       }
       none => if is_phone { @zoom = Zoom() }
     }

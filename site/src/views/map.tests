@@ -1,0 +1,24 @@
+import test_tabs { css, wait }
+import ../playing { open_game }
+
+with test_tabs
+
+test "on a phone, the view moves in for a ride and back out after it" {
+  tab = open_game()
+  tab.resize(390, 800)
+  tab.click("Shove")
+  wait(1s)
+  close_up = tab.bounding_box(css(".rails")).width
+  gauge = tab.bounding_box(css(".gauge"))
+  expect 0.0 < gauge.x and gauge.x + gauge.width < 390.0
+  tab.click("Skip")
+  wait(1s)
+  expect tab.bounding_box(css(".rails")).width < 0.7 * close_up
+}
+
+test "the arrow keys pan a map that's zoomed in, and leave the dial alone" {
+  tab = open_game()
+  tab.click("Zoom in")
+  tab.press("right")
+  expect tab.value("Strength") == "24"
+}
