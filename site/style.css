@@ -14,3 +14,7 @@
 
 dialog header { display: flex; align-items: center; justify-content: space-between; }
 dialog header h2 { margin: 0; }
+
+@media (prefers-reduced-motion: reduce) {
+  * { animation: none !important; transition: none !important; }
+}
