@@ -1,3 +1,4 @@
+import ./rules/cart { Ballast, all_launches }
 import ./rules/logbook { Logbook }
 
 test "every mine can be finished in one shove for each chamber, or fewer" {
@@ -9,3 +10,21 @@ test "every mine can be finished in one shove for each chamber, or fewer" {
 
 expect Level.first_shift.next() == :long_drop and Level.mother_lode.next() is none
 expect [3, 4, 5, 7, 8].map(shoves => Level.first_shift.stars(shoves)) == [3, 3, 2, 2, 1]
+
+test "the mines are as their advice says" {
+  places = Level.crooked_seam.mine().maze.places
+  splits = places.filter_map(place => place.feature.split())
+  expect splits.any(split => places[split.fast].y > places[split.slow].y)
+
+  bands = Logbook(Level.needles_eye.mine(), shoves: all_launches()).bands
+  expect bands.any(band => band.high - band.low < 3)
+
+  for level in Level.all {
+    one_will_do = Ballast.all.any(ballast => {
+      Logbook(level.mine(), shoves: all_launches().filter(one => one.ballast == ballast))
+        .is_complete()
+    })
+
+    expect one_will_do == (level.number() < 4)
+  }
+}
