@@ -122,13 +122,9 @@ proof fn coasting_keeps_order(slow: Cart, fast: Cart, length: cart.Offset, desce
   claim if slow.coast(length, descent) is some(slower) {
     fast.coast(length, descent) is some(faster) and is_no_faster(slower, faster)
   }
-
-  prove slow.speed * slow.speed <= fast.speed * fast.speed
 }
 
 proof fn scooping_keeps_order(slow: Cart, fast: Cart, ore: cart.Weight) {
   require is_no_faster(slow, fast)
   claim is_no_faster(slow.scoop(ore), fast.scoop(ore))
-
-  mul_monotonic(slow.speed, fast.speed, slow.weight)
 }

@@ -108,9 +108,7 @@ pub fn Maze.run(self, launch: Launch) -> Run {
   var route = List<Leg>(), carts = List<Cart>()
   var from = 0, rolling = launch.cart()
   loop {
-    invariant 0 <= from < @places.size and carts.size == route.size
     invariant route + route_from(self, from, rolling) == route_from(self, 0, launch.cart())
-    invariant every i, leg in route { obeys_sign(self, leg, carts[i]) }
     decreases @places.size - from
 
     to = @places[from].feature.exit(rolling.kmh()) else break

@@ -28,11 +28,6 @@ pub fn Mine.of(take maze: Maze) -> Mine? {
 
   var gems = List<Gem>()
   for chamber in 0..maze.places.size {
-    invariant every gem in gems { is_within_reach(gem, maze) }
-    invariant every at in 0..chamber {
-      if maze.is_chamber(at) { gems.any(gem => gem.chamber == at) }
-    }
-
     if maze.is_chamber(chamber) {
       gems.push(Gem { chamber, launch: try launch_to(chamber, maze) })
     }
