@@ -3,7 +3,7 @@ main { display: grid; grid-template: minmax(0, 1fr) / minmax(0, 1fr) 21rem; }
 .stage { display: grid; grid-template: minmax(0, 1fr) auto / minmax(0, 1fr); }
 .viewport { position: relative; overflow: hidden; }
 
-@media (max-width: 50rem) and (orientation: portrait) {
+@media (max-width: 66rem) and (orientation: portrait) {
   .game { display: block; height: auto; }
   main { display: block; }
   .viewport { height: min(80vw, 55dvh); }

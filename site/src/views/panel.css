@@ -2,11 +2,11 @@
 .settings { display: grid; gap: 0.4rem; }
 .shove { flex: none; min-height: 3rem; font-size: 1.15rem; font-weight: 700; }
 
-@media (max-width: 50rem), (max-height: 32rem) {
+@media (max-width: 66rem) and (orientation: portrait), (max-height: 32rem) {
   .panel { gap: 0.6rem; padding: 0.5rem 0.7rem; }
   .settings { grid-template-columns: minmax(0, 20rem) minmax(7.5rem, 1fr); align-items: end; }
 }
 
-@media (max-width: 50rem) and (orientation: portrait) {
+@media (max-width: 66rem) and (orientation: portrait) {
   .panel { border-top: 1px solid var(--border); border-left: 0; }
 }
