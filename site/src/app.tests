@@ -1,6 +1,6 @@
 import test_tabs { css }
 import ./levels { Level }
-import ./playing { load, open_game, shove }
+import ./playing { open_game, win }
 
 with test_tabs
 
@@ -17,11 +17,7 @@ test "the whole game can be played to its end" {
   tab = open_game()
   tab.set_frame_rate(10)
   for level in Level.all {
-    for gem in level.mine().gems {
-      load(tab, gem.launch.ballast)
-      shove(tab, gem.launch.strength)
-    }
-
+    win(tab, level)
     expect tab.count(css(".visited")) == level.chambers and tab.count(css(".won .earned")) == 3
     if level != :mother_lode { tab.click("Next mine") }
   }

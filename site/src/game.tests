@@ -46,3 +46,12 @@ test "changing the controls during a ride records the shove that was really made
   tab.click("Empty, 120 kg")
   expect colored_notches(tab) == playing.notches(20, 28) + playing.notches(36, 60)
 }
+
+test "a chamber lights up when the cart gets there, and no sooner" {
+  tab = open_game()
+  tab.click("Shove")
+  expect becomes_true(5s, () => tab.count(css(".speed-tag")) == 3)
+  expect not tab.is_visible("✓ Emerald")
+  expect becomes_true(5s, () => tab.is_visible("✓ Emerald"))
+  expect tab.attribute(css(".rolling"), "transform") == "translate(801 338)"
+}

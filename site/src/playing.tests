@@ -29,7 +29,14 @@ pub fn enter(tab: BrowserTab, level: Level) {
   tab.click(css(".mine-{level.name}"))
 }
 
-pub fn load(tab: BrowserTab, ballast: Ballast) { tab.click("{ballast.label}, {ballast.weight} kg") }
+pub fn win(tab: BrowserTab, level: Level) {
+  for gem in level.mine().gems {
+    load(tab, gem.launch.ballast)
+    shove(tab, gem.launch.strength)
+  }
+}
+
+fn load(tab: BrowserTab, ballast: Ballast) { tab.click("{ballast.label}, {ballast.weight} kg") }
 
 pub fn colored_notches(tab: BrowserTab) -> List<Int> {
   notches(1, 60).filter(notch => tab.count(css(".notch.colored[data-notch='{notch}']")) == 1)

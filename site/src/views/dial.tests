@@ -60,3 +60,12 @@ test "a press that just misses a button doesn't swing the needle" {
   tab.pointer_up()
   expect tab.value("Strength") == "24"
 }
+
+test "the needle points at the chosen notch" {
+  tab = open_game()
+
+  // Notch 53 is the one that's straight out to the right.
+  shove(tab, 53)
+  expect tab.attribute(css(".needle"), "transform") == "rotate(0)"
+  expect tab.attribute(css(".notch[data-notch='53']"), "d") == "M250 144L280 144"
+}

@@ -22,3 +22,12 @@ test "the arrow keys pan a map that's zoomed in, and leave the dial alone" {
   tab.press("right")
   expect tab.value("Strength") == "24"
 }
+
+test "the arrows are on a fork's fast branch" {
+  tab = open_game()
+
+  // At the fork marked 37, the fast branch climbs and the slow one falls.
+  fork = "g[transform='translate(471 351)']"
+  expect tab.bounding_box(css("{fork} .arrow:first-of-type")).y
+    < tab.bounding_box(css("{fork} .pivot")).y - 20.0
+}

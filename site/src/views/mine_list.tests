@@ -31,3 +31,19 @@ test "leaving during a ride records it in the mine where it began" {
   tab.click(css(".mine-first_shift"))
   expect colored_notches(tab) == playing.notches(20, 28)
 }
+
+test "a mine's stars go by its own par" {
+  tab = open_game()
+  for strength in [1, 19, 10, 24, 50] { shove(tab, strength) }
+  tab.click("Next mine")
+  tab.click("2. The Long Drop")
+  expect tab.count(css(".mine-first_shift .earned")) == 2
+}
+
+test "finishing the last mine early leads back to an unfinished one" {
+  tab = open_game()
+  enter(tab, :mother_lode)
+  playing.win(tab, :mother_lode)
+  tab.click("Next mine")
+  expect tab.is_visible("1. First Shift")
+}
