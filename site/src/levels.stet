@@ -4,7 +4,8 @@ import ./digging/recipe { Recipe }
 import ./rules/maze { Maze, Place }
 import ./rules/mine { Mine }
 
-// The seeds were picked by eye, for mines that look good and are quick to dig.
+// The seeds were picked by eye, for mines that look good and are quick to dig. Saves depend on what
+// they dig, so surveys.tests pins it.
 pub table Level | title: Str | seed: Int | grid: (Int, Int) | chambers: Int | gaps: Int | heaps: Int
     | leeway: Int {
   first_shift  | "First Shift"      | 5  | (4, 3) | 3  | 1 | 1 | 14
