@@ -37,6 +37,9 @@ pub data Launch { strength: Strength, ballast: Ballast }
 pub data Cart { speed: Speed, weight: Weight }
 
 pub fn Launch.cart(self) -> Cart {
+  claim result.weight == @ballast.weight
+  claim result.speed == (@strength + preload) * @ballast.speed_per_notch
+
   Cart { speed: (@strength + preload) * @ballast.speed_per_notch, weight: @ballast.weight }
 }
 
@@ -51,11 +54,26 @@ pub fn all_launches() -> List<Launch> {
 }
 
 // The speedometer rounds down, so it never shows a speed that the cart hasn't reached.
-pub fn Cart.kmh(self) -> Int { @speed / steps_per_kmh }
+pub fn Cart.kmh(self) -> Int {
+  claim result * steps_per_kmh <= @speed < (result + 1) * steps_per_kmh
+
+  @speed / steps_per_kmh
+}
 
 // Returns the cart at the far end of a track, or none if it stalls on the way. Drag is the same
 // force on every cart, so it slows a light one more.
 pub fn Cart.coast(self, length: Offset, descent: Offset) -> Cart? {
+  spec energy = @speed * @speed + gravity * descent - rolling_drag * length / @weight
+  claim (result is none) == (energy <= 0)
+  claim if result is some(arrived) {
+    arrived.weight == @weight
+      and arrived.speed * arrived.speed <= energy
+      and (arrived.speed == top_speed or energy < (arrived.speed + 1) * (arrived.speed + 1))
+  }
+
+  // Nothing but a descent speeds a cart up.
+  claim if result is some(arrived) and length >= 0 and descent <= 0 { arrived.speed <= @speed }
+
   squared = @speed * @speed + gravity * descent - rolling_drag * length / @weight
   if squared <= 0 { return none }
   Cart { speed: min(squared.isqrt(), top_speed), weight: @weight }
@@ -64,6 +82,7 @@ pub fn Cart.coast(self, length: Offset, descent: Offset) -> Cart? {
 // The ore was lying still, so the cart has to share its momentum with it.
 pub fn Cart.scoop(self, ore: Weight) -> Cart {
   claim result.weight == min(@weight + ore, full_weight)
+  claim result.speed * result.weight <= @speed * @weight < (result.speed + 1) * result.weight
   claim result.speed <= @speed
 
   weight = min(@weight + ore, full_weight)

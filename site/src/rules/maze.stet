@@ -99,11 +99,39 @@ spec fn obeys_sign(maze: Maze, leg: Leg, rolling: Cart) -> Bool {
   }
 }
 
+// Between two places, a cart coasts down or up the slope, and then scoops any ore at the far end.
+spec fn arrives_as(maze: Maze, leg: Leg, rolling: Cart) -> Cart? {
+  (from, to) = (try maze.places.get(leg.from), try maze.places.get(leg.to))
+  coasted = try rolling.coast(to.x - from.x, to.y - from.y)
+  :ore(weight, _) = to.feature else return coasted
+  coasted.scoop(weight)
+}
+
 pub fn Maze.run(self, launch: Launch) -> Run {
   claim terminates
   claim result.route == route_from(self, 0, launch.cart())
   claim result.carts.size == result.route.size
   claim every i, leg in result.route { obeys_sign(self, leg, result.carts[i]) }
+
+  // The first cart is the one that was launched, and each later one is what the last leg made of
+  // it.
+  claim if result.route.size > 0 {
+    result.route[0].from == 0 and result.carts[0] == launch.cart()
+  }
+
+  claim every i in 1..result.route.size {
+    result.route[i].from == result.route[i - 1].to
+      and arrives_as(self, result.route[i - 1], result.carts[i - 1]) == result.carts[i]
+  }
+
+  claim every i, leg in result.route {
+    leg.is_stall == (arrives_as(self, leg, result.carts[i]) is none)
+  }
+
+  // A cart that's still rolling only stops at the end of the line.
+  claim if result.route.last() is some(leg) and not leg.is_stall {
+    @places.get(leg.to)?.feature == Feature.chamber(none)
+  }
 
   var route = List<Leg>(), carts = List<Cart>()
   var from = 0, rolling = launch.cart()
