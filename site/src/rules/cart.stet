@@ -45,6 +45,8 @@ pub fn Launch.cart(self) -> Cart {
 
 // Every launch that the controls can be set to.
 pub fn all_launches() -> List<Launch> {
+  claim every launch: Launch { result.has(launch) }
+
   var launches = List<Launch>()
   for ballast in Ballast.all {
     for strength in 1..=notches { launches.push(Launch { strength, ballast }) }

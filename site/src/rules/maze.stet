@@ -62,6 +62,9 @@ pub type Maze { pub readonly places: List<Place> }
   claim @places.size > 0 and leads_onward(@places)
 
 pub fn Maze.of(take places: List<Place>) -> Maze? {
+  claim (result is not none) == (old places.size > 0 and leads_onward(old places))
+  claim if result is some(maze) { maze.places == old places }
+
   if places.is_empty() or not leads_onward(places) { return none }
   Maze { places }
 }
