@@ -7,6 +7,9 @@ import ./views/score { Notice }
 import ./views/top_bar { TopBar }
 import ./game
 
+// No control wipes a dial without asking first.
+claim before game.start_over() { dialog.confirm returned true }
+
 view Page() {
   <div class="game dark" on.keydown={keys.press(event)}>
     <TopBar/>

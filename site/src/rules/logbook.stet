@@ -132,3 +132,21 @@ pub fn Logbook.latest_find(self) -> Int {
   finds = @mine.gems.filter_map(gem => @bands.find_where(band => visits(band.route, gem.chamber)))
   finds.max().map(last => last + 1) else 0
 }
+
+// A logbook that's rebuilt from a save scores as the one that was played did.
+pub proof fn logs_score_alike(one: Logbook, other: Logbook, shoves: [Launch]) {
+  require identical(one.mine, other.mine) and is_log_of(one, shoves) and is_log_of(other, shoves)
+  claim one.is_complete() == other.is_complete() and one.score() == other.score()
+
+  prove every i, band in one.bands { band.route == other.bands[i].route } by {
+    prove band.has(without_replays(shoves, one.mine.maze)[i])
+  }
+
+  prove every gem in one.mine.gems {
+    one.has_visited(gem.chamber) == other.has_visited(gem.chamber)
+  }
+
+  prove every count in 0..=one.bands.size {
+    one.finishes_within(count) == other.finishes_within(count)
+  }
+}
