@@ -27,7 +27,17 @@ pub fn jewels_on(route: [Leg], mine: Mine) -> List<Jewel> {
 
 pub data Color { hue: Int, saturation: Int, lightness: F64 }
 
-const stalled_gray = Color { hue: 25, saturation: 10, lightness: 62 }
+// There isn't room for so many grays between white and an untried notch by lightness alone, so they
+// are warm and cool by turns.
+const stalled_grays: List<Color> = [
+  Color { hue: 25, saturation: 19, lightness: 59 },
+  Color { hue: 215, saturation: 23, lightness: 68 },
+  Color { hue: 25, saturation: 27, lightness: 73 },
+  Color { hue: 215, saturation: 48, lightness: 85 },
+  Color { hue: 25, saturation: 27, lightness: 98 },
+  Color { hue: 215, saturation: 13, lightness: 54 },
+  Color { hue: 25, saturation: 17, lightness: 45 },
+]
 
 pub fn Jewel.color(self) -> Color {
   Color { hue: @hue, saturation: @saturation, lightness: @lightness }
@@ -36,23 +46,26 @@ pub fn Jewel.color(self) -> Color {
 // A route has the color of the chamber that it ends in, or is gray if it stalls. Routes that end
 // alike get shades of it as they are found, so no color stands for two routes.
 pub fn route_color(route: [Leg], book: Logbook) -> Color {
-  color = ending_color(route, book.mine)
+  ending = last_jewel(route, book.mine)
   found_at = book.bands.find_where(band => band.route == route) else book.bands.size
-  earlier = book.bands[..found_at].filter(band => ending_color(band.route, book.mine) == color)
-  color.shade(Set.of(earlier.map(band => band.route)).size)
+  earlier = book.bands[..found_at].filter(band => last_jewel(band.route, book.mine) == ending)
+  shades = ending?.shades() else stalled_grays
+  shades.get(Set.of(earlier.map(band => band.route)).size)
+    else panic("the tests color every route of every mine")
 }
 
-fn ending_color(route: [Leg], mine: Mine) -> Color {
-  if route.last() is some(leg) and not leg.is_stall and jewel_in(leg.to, mine) is some(jewel) {
-    return jewel.color()
-  }
-
-  stalled_gray
+// Returns none for a route that stalls.
+fn last_jewel(route: [Leg], mine: Mine) -> Jewel? {
+  leg = try route.last()
+  if leg.is_stall { none } else { jewel_in(leg.to, mine) }
 }
 
-// Shades are paler and darker by turns. Each goes half of the way that's left, so that none gets
-// as dark as an untried notch.
-fn Color.shade(self, number: Int) -> Color {
-  limit = if number % 2 == 1 { 100.0 } else { 20.0 }
-  Color { ..self, lightness: limit + (@lightness - limit) * 0.5.powi(number.ceil_div(2)) }
+// After the jewel's own color come a deep, a pale and a dusty one.
+fn Jewel.shades(self) -> List<Color> {
+  [
+    @color(),
+    Color { ..@color(), lightness: 0.65 * @lightness },
+    Color { ..@color(), lightness: 60.0 + 0.4 * @lightness },
+    Color { ..@color(), saturation: @saturation * 55 / 100 },
+  ]
 }

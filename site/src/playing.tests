@@ -6,15 +6,35 @@
 //     1–6    stalls short of the Sapphire      20–28  Emerald, by the lower fork
 //     7–18   Sapphire                          29–35  Emerald, by dropping through the gap
 //     19     stalls short of the Emerald       36–60  Ruby
+import colors
+import json
 import test_tabs { BrowserTab, css, open_tab, wait }
 import ./levels { Level }
-import ./rules/cart { Ballast }
+import ./progress { Progress }
+import ./rules/cart { Ballast, Launch }
 
 // Sound would move a test to Chromium, which is far slower, so only sound.tests plays with it.
 pub fn open_game() -> BrowserTab {
   tab = open_tab("/")
   if tab.is_visible("Mute") { tab.click("Mute") }
   tab
+}
+
+// This is much quicker than making the shoves.
+pub fn open_saved(level: Level, shoves: [Launch]) -> BrowserTab {
+  var saved = Progress()
+  for launch in shoves { saved.record(level, launch) }
+  tab = open_game()
+  tab.store(:local, "progress", json.encode(saved))
+  tab.store(:local, "level", json.encode(level.name))
+  tab.reload()
+  tab
+}
+
+// The color that a `Tinted` gives to this child of it.
+pub fn tint_of(tab: BrowserTab, child: Str) -> colors.Color {
+  style = tab.attribute(css("g:has(> {child})"), "style") else panic("{child} has no tint")
+  colors.parse(style.replace("color: ", "").replace(";", "")) else panic("not a color: {style}")
 }
 
 pub fn shove(tab: BrowserTab, strength: Int) {

@@ -16,7 +16,7 @@ button[aria-pressed="true"] { border-color: var(--brass); background: #f2b04a1f;
 small { color: var(--muted-foreground); white-space: nowrap; }
 
 .strip { width: 100%; height: 0.8rem; border-radius: 3px; background: #352b38; }
-.cursor { stroke: #fff; stroke-width: 0.6; }
+.cursor { stroke: #fff; stroke-width: 0.6; filter: drop-shadow(0 0 0.3px #19121b); }
 
 @container (max-width: 14rem) {
   button { grid-template-columns: 1fr auto; }

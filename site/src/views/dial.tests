@@ -1,5 +1,7 @@
 import test_tabs { css }
+import ../eyesight { distance }
 import ../playing { colored_notches, open_game, shove }
+import ../rules/cart { Launch }
 
 with test_tabs
 
@@ -68,4 +70,21 @@ test "the needle points at the chosen notch" {
   shove(tab, 53)
   expect tab.attribute(css(".needle"), "transform") == "rotate(0)"
   expect tab.attribute(css(".notch[data-notch='53']"), "d") == "M250 144L280 144"
+}
+
+test "the fifth stall in Needle's Eye doesn't look like an untried notch" {
+  shoves = [1, 10, 15, 16, 18, 19, 21, 22, 25].map(strength => Launch { strength, ballast: :empty })
+  tab = playing.open_saved(:needles_eye, shoves)
+  stall = playing.tint_of(tab, ".notch[data-notch='25']")
+  expect distance(stall, eyesight.untried) >= eyesight.least_from_untried
+}
+
+// A test can't see the pixels of a drawing, so this looks at the style sheets.
+const dial_styles: Str = embed "dial.css"
+const strip_styles: Str = embed "ballast.css"
+
+test "an untried notch has the color that the routes' colors are kept away from" {
+  expect dial_styles.contains(".untried \{ stroke: {eyesight.untried_hex}; }")
+  expect strip_styles.contains("background: {eyesight.untried_hex};")
+  expect dial_styles.contains(".colored \{ stroke: currentColor;")
 }
