@@ -12,6 +12,7 @@ import test_tabs { BrowserTab, css, open_tab, wait }
 import ./levels { Level }
 import ./progress { Progress }
 import ./rules/cart { Ballast, Launch }
+import ./shapes/point { Point }
 
 // Sound would move a test to Chromium, which is far slower, so only sound.tests plays with it.
 pub fn open_game() -> BrowserTab {
@@ -56,10 +57,18 @@ pub fn win(tab: BrowserTab, level: Level) {
   }
 }
 
-fn load(tab: BrowserTab, ballast: Ballast) { tab.click("{ballast.label}, {ballast.weight} kg") }
+pub fn load(tab: BrowserTab, ballast: Ballast) { tab.click("{ballast.label}, {ballast.weight} kg") }
 
 pub fn colored_notches(tab: BrowserTab) -> List<Int> {
   notches(1, 60).filter(notch => tab.count(css(".notch.colored[data-notch='{notch}']")) == 1)
+}
+
+pub fn bright_ribbon(tab: BrowserTab) -> List<Point> {
+  path = tab.attribute(css(".chosen .lane"), "d") else panic("no route is shown")
+  path[1..].split('L').list().map(point => {
+    [x, y] = point.split(' ').list().filter_map(word => word.to_float()) else panic("not a point")
+    Point(x, y)
+  })
 }
 
 pub fn notches(low: Int, high: Int) -> List<Int> { List.filled_by(high - low + 1, i => low + i) }

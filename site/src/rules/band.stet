@@ -1,6 +1,6 @@
 // The range of strengths that take the same route, which is what the dial gets colored with.
 import ./cart { Ballast, Cart, Launch, Strength, notches }
-import ./maze { Leg, Maze, Place, Route, route_from, travel }
+import ./maze { Leg, Maze, Place, Route, Run, route_from, travel }
 
 pub data Band { ballast: Ballast, low: Strength, high: Strength, route: Route }
 
@@ -51,6 +51,13 @@ pub fn Band.around(launch: Launch, maze: Maze) -> Band {
   }
 
   Band { ballast, low, high, route }
+}
+
+// A route doesn't say how far its carts fly at a gap, or just where they stall. Its ribbon takes those from this run.
+pub fn Band.middle_run(self, maze: Maze) -> Run {
+  claim if @low <= @high and is_exact(self, maze) { result.route == @route }
+
+  maze.run(Launch { strength: (@low + @high) / 2, ballast: @ballast })
 }
 
 // If two strengths take the same route, so does every strength between them.

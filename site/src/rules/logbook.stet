@@ -81,6 +81,7 @@ pub fn Logbook.band_at(self, launch: Launch) -> Band? {
 pub fn Logbook.bands_for(self, ballast: Ballast) -> List<Band> {
   claim is_permutation(result, @bands.filter(band => band.ballast == ballast))
   claim every i in 1..result.size { result[i - 1].low <= result[i].low }
+  claim every band in result { band.middle_run(@mine.maze).route == band.route }
 
   @bands.filter(band => band.ballast == ballast).sorted_by(band => band.low)
 }

@@ -23,8 +23,7 @@ pub view Ribbons(book: Logbook, launch: Launch) {
 }
 
 view Ribbon(band: Band, maze: Maze, is_chosen: Bool) {
-  live ride =
-    Ride(maze.run(Launch { strength: (band.low + band.high) / 2, ballast: band.ballast }), maze)
+  live ride = Ride(band.middle_run(maze), maze)
   live lift = 4.0 + lane_width * F64(band.low + band.high) / 2.0
   live points = @ride.poses.map(pose => pose.at.toward(pose.angle - pi / 2.0, @lift))
 

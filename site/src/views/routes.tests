@@ -5,11 +5,7 @@ with test_tabs
 
 // Whether the bright ribbon passes close over this point of the map.
 fn passes(tab: BrowserTab, x: F64, y: F64) -> Bool {
-  path = tab.attribute(css(".chosen .lane"), "d") else panic("no route is shown")
-  path[1..].split('L').any(point => {
-    [px, py] = point.split(' ').list().filter_map(word => word.to_float()) else panic("not a point")
-    (px - x).hypot(py - y) < 40.0
-  })
+  playing.bright_ribbon(tab).any(point => (point.x - x).hypot(point.y - y) < 40.0)
 }
 
 test "the map shows the route of whichever colored notch the dial is on" {

@@ -1,0 +1,138 @@
+// Reads back what the page draws, for every notch of every ballast in every mine, and compares it
+// with real runs. The answers here don't come from bands or logbooks.
+import test_tabs { BrowserTab, css }
+import ./jewels { jewel_in }
+import ./levels { Level }
+import ./playing { load, open_saved }
+import ./rules/cart { Ballast, Launch, notches }
+import ./rules/maze { Maze, Route, Run }
+import ./rules/mine { Mine }
+import ./shapes/dial_face
+import ./shapes/point { Point }
+import ./shapes/track { Track, position }
+
+with test_tabs
+
+// All the notches that take one route with one ballast.
+data Way { ballast: Ballast, strengths: List<Int>, route: Route }
+
+fn all_ways(maze: Maze) -> List<Way> {
+  var found = Map<(Ballast, Route), List<Int>>()
+  for launch in cart.all_launches() {
+    found.get_or_insert((launch.ballast, maze.run(launch).route), []).push(launch.strength)
+  }
+
+  found.map((key, strengths) => Way { ballast: key.0, strengths, route: key.1 })
+}
+
+fn Way.weakest(self) -> Int { @strengths[0] }
+
+fn Way.strongest(self) -> Int { @strengths[@strengths.size - 1] }
+
+fn Way.launch(self) -> Launch { Launch { strength: @strongest(), ballast: @ballast } }
+
+test "in every mine, a notch that's been found shows its real route, and a dark one shows nothing" {
+  set_time_limit(5m)
+  (level, half) = (Level.all[each(0..Level.all.size)], each(0, 1))
+  mine = level.mine()
+  ways = all_ways(mine.maze)
+
+  // Every other way has been found, so that each one's neighbors are dark.
+  var found = List<Way>()
+  for i in half..ways.size by 2 { found.push(ways[i]) }
+  tab = open_saved(level, found.reversed().map(way => way.launch()))
+  for ballast in Ballast.all {
+    load(tab, ballast)
+    expect_ranges(tab, ballast, found)
+    for way in ways.filter(way => way.ballast == ballast) {
+      if found.has(way) { expect_shown(tab, way, mine) } else { expect_hidden(tab, way) }
+    }
+  }
+}
+
+fn expect_shown(tab: BrowserTab, way: Way, mine: Mine) {
+  for strength in way.strengths {
+    tab.type("Strength", "{strength}")
+    expect_ribbon(tab, way.route, mine.maze)
+    expect_speeds(tab, mine.maze.run(Launch { strength, ballast: way.ballast }), mine.maze)
+    expect_headline(tab, way, mine)
+  }
+
+  expect tab.attribute(css(".bracket"), "d") == dial_face.bracket(way.weakest(), way.strongest())
+}
+
+// A dark range's ends are where a neighbor's route could spill over.
+fn expect_hidden(tab: BrowserTab, way: Way) {
+  for strength in [way.weakest(), way.strongest()] {
+    tab.type("Strength", "{strength}")
+    expect tab.count(css(".untried[data-notch='{strength}']")) == 1
+    expect tab.count(css(".chosen, .bracket, .speed-tag, .report li")) == 0
+  }
+}
+
+// The dial and the map have the ways of the ballast that's loaded, and each strip has its own.
+fn expect_ranges(tab: BrowserTab, loaded: Ballast, found: [Way]) {
+  on_dial = found.filter(way => way.ballast == loaded)
+  expect tab.count(css(".notch")) == notches and tab.count(css(".ribbon")) == on_dial.size
+  expect playing.colored_notches(tab) == on_dial.flat_map(way => way.strengths)
+  for way in on_dial {
+    expect tab.count(css("g:has(> [data-notch='{way.weakest()}']) > .colored"))
+      == way.strengths.size
+  }
+
+  expect tab.count(css(".strip rect")) == found.size
+  for way in found { expect tab.count(css(way.on_strip())) == 1 }
+}
+
+fn Way.on_strip(self) -> Text {
+  ".strip-{@ballast.name} rect[x='{@weakest()}'][width='{@strengths.size}']"
+}
+
+fn distance_to(line: [Point], to: Point) -> F64 {
+  line.map(point => (point.x - to.x).hypot(point.y - to.y)).min() else panic("the line is empty")
+}
+
+fn expect_ribbon(tab: BrowserTab, route: Route, maze: Maze) {
+  ribbon = playing.bright_ribbon(tab)
+
+  // A ribbon keeps one height above the rails, which shows at the spring.
+  reach = distance_to(ribbon[..1], position(maze.places[0])) + 1.0
+  expect reach < 40.0
+  passed = maze.places.filter(place => {
+    distance_to(ribbon, if place.feature is :gap(_) { track.lip(place) } else { position(place) })
+      < reach
+  })
+
+  expect passed[1..] == route.filter(leg => not leg.is_stall).map(leg => maze.places[leg.to])
+
+  last = route[route.size - 1]
+  expect distance_to(Track(maze, last.from, last.to).points(200), ribbon[ribbon.size - 1]) < reach
+  expect (tab.count(css(".chosen .stall")) == 1) == last.is_stall
+}
+
+fn expect_speeds(tab: BrowserTab, run: Run, maze: Maze) {
+  var tags = List<Text>()
+  for i, leg in run.route {
+    sign = maze.places[leg.from].feature.split()?.threshold else continue
+    kmh = run.carts[i].kmh()
+    tags.push(if kmh < sign { "{kmh} < {sign}" } else { "{kmh} ≥ {sign}" })
+  }
+
+  expect tab.texts(css(".speed-tag")) == tags
+}
+
+fn expect_headline(tab: BrowserTab, way: Way, mine: Mine) {
+  range = if way.strengths.size == 1 {
+    "Notch {way.weakest()}"
+  } else {
+    "Notches {way.weakest()}–{way.strongest()}"
+  }
+
+  events = way.route.filter_map(leg => if leg.is_stall {
+    some("a stall")
+  } else {
+    jewel_in(leg.to, mine)?.label
+  })
+
+  expect tab.texts(css(".headline")) == ["{range}: {events.join(", then ")}"]
+}
