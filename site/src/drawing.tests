@@ -1,10 +1,13 @@
 // Reads back what the page draws, for every notch of every ballast in every mine, and compares it
-// with real runs. The answers here don't come from bands or logbooks.
+// with real runs. The ranges and routes that it expects don't come from bands or logbooks.
+import colors
 import test_tabs { BrowserTab, css }
-import ./jewels { jewel_in }
+import ./eyesight { on_screen }
+import ./jewels { jewel_in, route_color }
 import ./levels { Level }
 import ./playing { load, open_saved }
 import ./rules/cart { Ballast, Launch, notches }
+import ./rules/logbook { Logbook }
 import ./rules/maze { Maze, Route, Run }
 import ./rules/mine { Mine }
 import ./shapes/dial_face
@@ -135,4 +138,54 @@ fn expect_headline(tab: BrowserTab, way: Way, mine: Mine) {
   })
 
   expect tab.texts(css(".headline")) == ["{range}: {events.join(", then ")}"]
+}
+
+// A channel that falls halfway, as Turquoise's red does at 25.5, may be rounded either way.
+fn rounds_alike(one: colors.Color, other: colors.Color) -> Bool {
+  channels = [(one.red(), other.red()), (one.green(), other.green()), (one.blue(), other.blue())]
+  channels.all(((a, b)) => (Int(a) - Int(b)).abs() <= 1)
+}
+
+test "in every mine, a route's notches, strip and ribbon all have the route's color" {
+  set_time_limit(5m)
+  level = Level.all[each(0..Level.all.size)]
+  ways = all_ways(level.mine().maze)
+  shoves = ways.reversed().map(way => way.launch())
+  book = Logbook(level.mine(), shoves: shoves)
+  tab = open_saved(level, shoves)
+  for way in ways {
+    if way.weakest() == 1 { load(tab, way.ballast) }
+    tab.type("Strength", "{way.weakest()}")
+    for drawn in ["[data-notch='{way.weakest()}']", ".chosen", way.on_strip()] {
+      expect rounds_alike(playing.tint_of(tab, drawn), on_screen(route_color(way.route, book)))
+    }
+  }
+}
+
+test "in every mine, each sign, heap and chamber is labeled where the rules have it" {
+  set_time_limit(2m)
+  level = Level.all[each(0..Level.all.size)]
+  mine = level.mine()
+  tab = open_saved(level, [])
+  for at, place in mine.maze.places {
+    label: Text = match place.feature {
+      :rail(_) => ""
+      :ore(weight, _) => "+{weight} kg"
+      :fork(split) | :gap(split) => "{split.threshold}"
+      :chamber(_) => jewel_in(at, mine)?.label else panic("every chamber has a gem")
+    }
+
+    fixture = ".map > g[transform='translate({place.x} {place.y})']"
+    expect tab.texts(css("{fixture} text")).join("") == label
+    if place.feature is :fork(split) {
+      offset = translation_of(tab, "{fixture} .arrow:first-of-type")
+      arrow = position(place).shifted(offset.x, offset.y)
+      expect distance_to(Track(mine.maze, at, split.fast).points(200), arrow) < 2.0
+    }
+  }
+}
+
+fn translation_of(tab: BrowserTab, selector: Str) -> Point {
+  transform = tab.attribute(css(selector), "transform") else panic("{selector} isn't moved")
+  playing.read_point(transform.cut(')').0.replace("translate(", ""))
 }

@@ -34,7 +34,7 @@ pub fn open_saved(level: Level, shoves: [Launch]) -> BrowserTab {
 
 // The color that a `Tinted` gives to this child of it.
 pub fn tint_of(tab: BrowserTab, child: Str) -> colors.Color {
-  style = tab.attribute(css("g:has(> {child})"), "style") else panic("{child} has no tint")
+  style = tab.attribute(css("g:has(> :is({child}))"), "style") else panic("{child} has no tint")
   colors.parse(style.replace("color: ", "").replace(";", "")) else panic("not a color: {style}")
 }
 
@@ -65,10 +65,12 @@ pub fn colored_notches(tab: BrowserTab) -> List<Int> {
 
 pub fn bright_ribbon(tab: BrowserTab) -> List<Point> {
   path = tab.attribute(css(".chosen .lane"), "d") else panic("no route is shown")
-  path[1..].split('L').list().map(point => {
-    [x, y] = point.split(' ').list().filter_map(word => word.to_float()) else panic("not a point")
-    Point(x, y)
-  })
+  path[1..].split('L').list().map(point => read_point(point))
+}
+
+pub fn read_point(text: Str) -> Point {
+  [x, y] = text.split(' ').list().filter_map(word => word.to_float()) else panic("not a point")
+  Point(x, y)
 }
 
 pub fn notches(low: Int, high: Int) -> List<Int> { List.filled_by(high - low + 1, i => low + i) }
