@@ -53,7 +53,8 @@ pub fn Band.around(launch: Launch, maze: Maze) -> Band {
   Band { ballast, low, high, route }
 }
 
-// A route doesn't say how far its carts fly at a gap, or just where they stall. Its ribbon takes those from this run.
+// A route doesn't say how far its carts fly at a gap, or just where they stall. Its ribbon takes
+// those from this run.
 pub fn Band.middle_run(self, maze: Maze) -> Run {
   claim if @low <= @high and is_exact(self, maze) { result.route == @route }
 
@@ -121,6 +122,8 @@ proof fn never_overtakes(slow: Cart, fast: Cart, from: Place, to: Place) {
   :ore(ore, _) = to.feature else return
   coasted_slow = slow.coast(length, descent) else return
   coasted_fast = fast.coast(length, descent) else return
+
+  // Carts of one weight lose the same share of their speed to a heap.
   scooping_keeps_order(coasted_slow, coasted_fast, ore)
 }
 

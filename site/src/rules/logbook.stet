@@ -46,12 +46,7 @@ pub fn Logbook.new(take mine: Mine, shoves: [Launch] = []) -> Logbook {
   claim identical(result.mine, old mine) and is_log_of(result, shoves)
 
   var book = Logbook { mine, bands: [] }
-  for at, launch in shoves {
-    invariant identical(book.mine, old mine) and is_log_of(book, shoves[..at])
-
-    book.record(launch)
-  }
-
+  for launch in shoves { book.record(launch) }
   book
 }
 
