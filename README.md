@@ -13,23 +13,46 @@ It's written in Stet, whose pages are experimental. This one has only been tried
 
 ## The rules that it keeps
 
-These are proved, for any maze and not just these twelve:
+### Proved
+
+Those about mazes hold for any maze, and not just these twelve.
 
 - A strength is a whole notch from 1 to 60.
-- The range that's recorded for a shove holds every notch that takes the same route with that ballast, and no other. Such notches always form one unbroken range.
-- A gem is only ever in a chamber that some strength and ballast reach. Every chamber has a gem, so every mine can be finished. That's checked each time a mine is made, and a maze that fails is refused. That these twelve aren't refused is only tested.
+- The range that's recorded for a shove holds every notch that takes the same route with that ballast, and no other. Such notches always form one unbroken range, and no notch is in two.
+- The record that's rebuilt from a save has a range for each saved shove that wasn't a replay, in order, and no others.
+- A ribbon is drawn from the run of its range's middle notch, and that run takes the recorded route.
+- A gem is only ever in a chamber that some strength and ballast reach. Every chamber has exactly one, so every mine can be finished.
+- A maze is refused just when it's empty, has a track that doesn't lead to a later place, or has a chamber that no launch reaches.
 - At a fork or a gap, a cart at or over the threshold takes the fast branch, and any slower one takes the slow branch.
-- Every run ends.
-- A mine is complete just when the recorded routes visit all of its chambers. A replay adds nothing to the record, and starting over keeps the best scores.
+- A run's first speed and weight come from the strength and the ballast, and each later one from the one before, by the slope, the drag and any ore. Ore never speeds a cart up, and nor does rolling forward on the level or uphill.
+- Every run ends, and only in a stall or at the end of a line.
+- A mine is complete just when the recorded routes visit all of its chambers.
+- The score counts shoves up to the one that completed the mine. Stalls count, but replays and shoves after the finish don't.
+- A best score is never lost and never gets worse. A new shove changes it only in a mine that's then complete, and leaves it the lower of itself and that mine's score.
+- A replay changes nothing in the save. Any other shove is added to its own mine's. Starting over wipes that mine's shoves and keeps its best score. Neither touches another mine.
+- There's a hint just when the mine is unfinished and the last three shoves found no new chamber. It's for a chamber that hasn't been visited, and its ballast and ten notches hold an untried launch that gets there.
+- The page starts a mine over only after the player has said yes. This one rests on Stet's experimental model of a page.
 
-The proofs take the physics in rules/cart.stet as given. Its numbers are tested against answers that were worked out separately.
+### Where the proofs stop
 
-These are only tested:
+- They are about values. None says what's drawn, how a hint is worded, or that the page hands the right mine and launch to the rules.
+- They take the constants in rules/cart.stet as given, and the claims there restate its formulas. The numbers are tested against answers that were worked out separately.
+- Those on the save cover each change to it, but not the browser's storage. A best score that was edited by hand is believed, and a save that can't be read is set aside. If two tabs save within a few milliseconds, one's shove may be lost.
 
-- All that's drawn and written, including that the dial and the map show the recorded ranges and routes. The cart's animation is checked against its route for every launch in every mine.
-- A route has the color of the chamber that it ends in, or is gray if it stalls. Different routes with the same ending get different shades.
-- Par is one and a half shoves for each chamber, rounded down. It earns three stars, up to one more shove for each chamber earns two, and any finish earns one. Stalls count, but replays and shoves after the finish don't.
-- Three shoves in a row that find no new chamber bring a hint.
+### Checked as it runs
+
+Each of these would be a panic, and the tests show that none happens in the twelve mines.
+
+- Each time a mine is made, its maze is checked as above.
+- A mine has at most ten chambers, four routes that end in any one of them, and seven that stall, since there are no more colors.
+
+### Only tested
+
+- All that's drawn and written. For every notch of every ballast in every mine, drawing.tests compares the dial, the strip, the ribbon, the speed tags and the headline with a real run. It also reads back each range's color, and each mine's signs and arrows. It reads the markup, and not pixels. The cart's animation is checked against its route for every launch in every mine.
+- A route has the hue of the chamber that it ends in, or is a warm or a cool gray if it stalls, and keeps its color as others are found. In each mine, different routes' colors are at least 0.08 apart in Oklab, about four times the least that can be noticed, and at least 0.25 from an untried notch. That's for full color vision, and ribbons that aren't chosen are fainter.
+- Doing what a hint's words say finds the jewel that they name, in every mine.
+- Each mine's layout, routes and par are still the ones in surveys.txt.
+- Par is one and a half shoves for each chamber, rounded down. It earns three stars, up to one more shove for each chamber earns two, and any finish earns one.
 - Changing the controls or the mine during a ride skips to its end, and the shove counts.
 - Progress is saved in the browser, and shared between its tabs. A shove is saved when its ride ends, so a reload before then forgets it.
 - The sounds play without an error. Nobody has listened to them.
@@ -44,8 +67,9 @@ It's all in site/src.
 | digging/, levels.stet | The mines, which are dug from fixed seeds when the page is built |
 | shapes/ | The geometry of rails, rock, rides and the dial |
 | game.stet, progress.stet | The page's state, and what's saved |
+| hint.stet, jewels.stet, story.stet | Hints, the routes' colors, and the words for a run |
 | views/ | The map and the controls, each with its styles |
 
-A change to digging/ or to the physics digs different mines. The page tests know the first mine's answers, which are listed in playing.tests.
+A change to digging/ or to the physics can dig different mines, which would then lie under players' saved shoves and best scores. surveys.tests fails if that happens, and says what to do. The page tests know the first mine's answers, which are listed in playing.tests.
 
 The page uses Stet's look, icons, dialogs, tooltips and shortcuts, and extra/zoomable for the map. It leaves out widgets/toasts, since a hint or a win should stay in view and not cover the controls, and widgets/tabs, since twelve mines with their sketches don't fit in a row.
