@@ -55,3 +55,13 @@ test "a chamber lights up when the cart gets there, and no sooner" {
   expect becomes_true(5s, () => tab.is_visible("✓ Emerald"))
   expect tab.attribute(css(".rolling"), "transform") == "translate(801 338)"
 }
+
+test "a win isn't lost to a reload just after the last chamber lights up" {
+  tab = open_game()
+  for strength in [10, 50] { playing.shove(tab, strength) }
+  tab.type("Strength", "24")
+  tab.click("Shove")
+  expect becomes_true(9s, () => tab.is_visible("✓ Emerald"))
+  tab.reload()
+  expect tab.texts(css(".tally span")) == ["3 of 3 chambers", "3 shoves, par 4"]
+}
