@@ -1,4 +1,5 @@
-import test_tabs { becomes_true, css, wait }
+import json
+import test_tabs { BrowserTab, becomes_true, css, wait }
 import ./playing { colored_notches, open_game }
 
 with test_tabs
@@ -64,4 +65,60 @@ test "a win isn't lost to a reload just after the last chamber lights up" {
   expect becomes_true(9s, () => tab.is_visible("✓ Emerald"))
   tab.reload()
   expect tab.texts(css(".tally span")) == ["3 of 3 chambers", "3 shoves, par 4"]
+}
+
+// These are all the ways that a ride can come to an end.
+type Ending =
+  | run_out
+  | skip
+  | turn_dial
+  | load_iron
+  | leave_mine
+  | start_over
+  | reload
+  | close_hidden
+
+// Returns the tab that the player goes on in.
+fn end_ride(tab: BrowserTab, ending: Ending) -> BrowserTab {
+  match ending {
+    :run_out => wait(10s)
+    :skip => tab.click("Skip")
+    :turn_dial => tab.click("Stronger")
+    :load_iron => for ballast in [Ballast.iron, :empty] { playing.load(tab, ballast) }
+    :leave_mine => for level in [Level.long_drop, :first_shift] { playing.enter(tab, level) }
+    :start_over => for label in ["Start over", "Wipe the dial"] { tab.click(label) }
+    :reload => tab.reload()
+    :close_hidden => {
+      tab.hide()
+      wait(1m)
+      tab.close()
+      return open_game()
+    }
+  }
+
+  tab
+}
+
+fn shown_score(tab: BrowserTab) -> Text { tab.texts(css(".tally strong"))[1] }
+
+test "every shove counts however its ride ends, and doesn't show until then" {
+  set_time_limit(2m)
+  ending = Ending.all[each(0..Ending.all.size)]
+  earlier = [10, 50].map(strength => Launch { strength, ballast: :empty })
+  tab = playing.open_saved(:first_shift, earlier)
+  tab.set_frame_rate(10)
+
+  // These are a replay, a miss and a win.
+  last = Launch { strength: each(10, 19, 24), ballast: :empty }
+  tab.type("Strength", "{last.strength}")
+  tab.click(css("#shove"))
+  wait(each(600ms, 3s))
+  expect shown_score(tab) == "2 shoves" and tab.count(css(".strip rect")) == 2
+
+  var made = Progress()
+  for one in earlier + [last] { made.record(:first_shift, one) }
+  if ending == :start_over { made.start_over(:first_shift) }
+  after = end_ride(tab, ending)
+  expect after.stored(:local, "progress") == json.encode(made)
+  expect shown_score(after) == made.logbook(:first_shift).score().with_noun("shove")
 }
