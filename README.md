@@ -37,7 +37,7 @@ Those about mazes hold for any maze, and not just these twelve.
 
 - They are about values. None says what's drawn, how a hint is worded, or that the page hands the right mine and launch to the rules.
 - They take the constants in rules/cart.stet as given, and the claims there restate its formulas. The numbers are tested against answers that were worked out separately.
-- Those on the save cover each change to it, but not the browser's storage. A best score that was edited by hand is believed, and a save that can't be read is set aside. If two tabs save within a few milliseconds, one's shove may be lost.
+- Those on the save cover each change to it, but not the browser's storage. A best score that was edited by hand is believed, and a save that can't be read is set aside. If shoves are made in two tabs within a few milliseconds, one may be lost.
 
 ### Checked as it runs
 
@@ -53,8 +53,8 @@ Each of these would be a panic, and the tests show that none happens in the twel
 - Doing what a hint's words say finds the jewel that they name, in every mine.
 - Each mine's layout, routes and par are still the ones in surveys.txt.
 - Par is one and a half shoves for each chamber, rounded down. It earns three stars, up to one more shove for each chamber earns two, and any finish earns one.
-- Changing the controls or the mine during a ride skips to its end, and the shove counts.
-- Progress is saved in the browser, and shared between its tabs. A shove is saved when its ride ends, so a reload before then forgets it.
+- Changing the controls or the mine during a ride skips to its end.
+- Progress is saved in the browser, and shared between its tabs. A shove is saved as soon as it's made, so it counts even if the page is reloaded or closed during its ride. The tab that it's made in shows the result only when the ride is over.
 - The sounds play without an error. Nobody has listened to them.
 
 ## The code

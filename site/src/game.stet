@@ -13,7 +13,11 @@ const double_click_seconds = 0.35
 const rest_seconds = 0.7
 
 live saved = storage.slot("progress", Progress())
-pub live progress = @saved.value
+
+// A shove is saved as soon as it's made. Until its ride is over, the page goes on showing the
+// progress from before it, so that nothing gives the ending away.
+var before_ride = Progress()
+pub live progress = if @ride is none { @saved.value } else { @before_ride }
 
 // Tabs share their progress, but each stays in its own mine.
 live last_level = storage.slot("level", "")
@@ -30,7 +34,6 @@ pub live next_level: Level? =
 // This is the colored range that the dial is set to, if it's on one.
 pub live band = @book.band_at(@launch)
 
-// A shove is only recorded when its ride is over, so that the dial doesn't give the ending away.
 pub var ride: Ride? = none
 var ride_seconds = 0.0
 pub live pose = @ride?.pose_at(@ride_seconds)
@@ -59,7 +62,7 @@ pub live lit_chambers = @mine.gems
   .map(gem => gem.chamber)
   .filter(at => @book.has_visited(at) or visits(@legs_begun[..@legs_done], at))
 
-// Any change of the controls ends the ride first, so it's recorded under the launch that began it.
+// Any change of the controls ends the ride first, so the cart on the map always matches them.
 fn aim(launch: Launch) {
   finish_ride()
   @launch = launch
@@ -74,20 +77,18 @@ pub fn nudge_strength(by: Int) { set_strength(@launch.strength + by) }
 pub fn set_ballast(ballast: Ballast) { aim(Launch { ..@launch, ballast }) }
 
 pub fn shove_or_skip() {
-  if @ride is none {
-    @ride = Ride(@mine.maze.run(@launch), @mine.maze)
-    @ride_seconds = 0.0
-  } else if @ride_seconds > double_click_seconds {
-    finish_ride()
-  }
+  if @ride is none { shove() } else if @ride_seconds > double_click_seconds { finish_ride() }
 }
 
-fn finish_ride() {
-  if @ride is none { return }
-  @ride = none
-  (played, shove) = (@level, @launch)
-  @saved.change(it => it.record(played, shove))
+fn shove() {
+  @before_ride = @saved.value
+  (played, made) = (@level, @launch)
+  @saved.change(it => it.record(played, made))
+  @ride = Ride(@mine.maze.run(@launch), @mine.maze)
+  @ride_seconds = 0.0
 }
+
+fn finish_ride() { @ride = none }
 
 pub fn enter(level: Level) {
   finish_ride()
@@ -96,7 +97,7 @@ pub fn enter(level: Level) {
 }
 
 pub fn start_over() {
-  @ride = none
+  finish_ride()
   played = @level
   @saved.change(it => it.start_over(played))
 }
