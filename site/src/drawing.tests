@@ -178,14 +178,9 @@ test "in every mine, each sign, heap and chamber is labeled where the rules have
     fixture = ".map > g[transform='translate({place.x} {place.y})']"
     expect tab.texts(css("{fixture} text")).join("") == label
     if place.feature is :fork(split) {
-      offset = translation_of(tab, "{fixture} .arrow:first-of-type")
+      offset = playing.translation_of(tab, "{fixture} .arrow:first-of-type")
       arrow = position(place).shifted(offset.x, offset.y)
       expect distance_to(Track(mine.maze, at, split.fast).points(200), arrow) < 2.0
     }
   }
-}
-
-fn translation_of(tab: BrowserTab, selector: Str) -> Point {
-  transform = tab.attribute(css(selector), "transform") else panic("{selector} isn't moved")
-  playing.read_point(transform.cut(')').0.replace("translate(", ""))
 }

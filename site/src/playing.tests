@@ -68,6 +68,11 @@ pub fn bright_ribbon(tab: BrowserTab) -> List<Point> {
   path[1..].split('L').list().map(point => read_point(point))
 }
 
+pub fn translation_of(tab: BrowserTab, selector: Str) -> Point {
+  transform = tab.attribute(css(selector), "transform") else panic("{selector} isn't moved")
+  read_point(transform.cut(')').0.replace("translate(", ""))
+}
+
 pub fn read_point(text: Str) -> Point {
   [x, y] = text.split(' ').list().filter_map(word => word.to_float()) else panic("not a point")
   Point(x, y)

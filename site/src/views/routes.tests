@@ -1,5 +1,6 @@
-import test_tabs { BrowserTab, css }
+import test_tabs { BrowserTab, becomes_true, css, wait }
 import ../playing { open_game, shove }
+import ../rules/cart { Launch }
 
 with test_tabs
 
@@ -38,4 +39,19 @@ test "a cart that's exactly at a sign's speed is shown going the fast way" {
   expect tab.texts(css(".speed-tag")) == ["27 < 28", "17 ≥ 17"]
   expect tab.texts(css(".speed-tag.fast")) == ["17 ≥ 17"]
   expect tab.count(css(".stall")) == 1 and tab.count(css(".visited")) == 0
+}
+
+test "a stall's cross is where the cart stops" {
+  tab = playing.open_saved(:tinkers_knot, [Launch { strength: 16, ballast: :sand }])
+  tab.set_frame_rate(10)
+  playing.load(tab, :sand)
+  tab.type("Strength", "16")
+  tab.click("Replay")
+  expect becomes_true(10s, () => tab.texts(css(".reading")) == ["0 km/h · 320 kg"])
+  wait(300ms)
+  cart = playing.translation_of(tab, ".rolling")
+  cross = playing.read_point((tab.attribute(css(".chosen .stall"), "d") else "M")[1..].cut('m').0)
+
+  // This ribbon runs 17 above the rails.
+  expect (cross.x - cart.x).hypot(cross.y - cart.y) < 18.0
 }
