@@ -12,6 +12,7 @@ import ./rules/maze { Maze, Route, Run }
 import ./rules/mine { Mine }
 import ./shapes/dial_face
 import ./shapes/point { Point }
+import ./shapes/ride { Ride }
 import ./shapes/track { Track, position }
 
 with test_tabs
@@ -56,8 +57,9 @@ test "in every mine, a notch that's been found shows its real route, and a dark 
 fn expect_shown(tab: BrowserTab, way: Way, mine: Mine) {
   for strength in way.strengths {
     tab.type("Strength", "{strength}")
-    expect_ribbon(tab, way.route, mine.maze)
-    expect_speeds(tab, mine.maze.run(Launch { strength, ballast: way.ballast }), mine.maze)
+    run = mine.maze.run(Launch { strength, ballast: way.ballast })
+    expect_ribbon(tab, run, mine.maze)
+    expect_speeds(tab, run, mine.maze)
     expect_headline(tab, way, mine)
   }
 
@@ -95,8 +97,8 @@ fn distance_to(line: [Point], to: Point) -> F64 {
   line.map(point => (point.x - to.x).hypot(point.y - to.y)).min() else panic("the line is empty")
 }
 
-fn expect_ribbon(tab: BrowserTab, route: Route, maze: Maze) {
-  ribbon = playing.bright_ribbon(tab)
+fn expect_ribbon(tab: BrowserTab, run: Run, maze: Maze) {
+  (ribbon, route) = (playing.bright_ribbon(tab), run.route)
 
   // A ribbon keeps one height above the rails, which shows at the spring.
   reach = distance_to(ribbon[..1], position(maze.places[0])) + 1.0
@@ -111,6 +113,13 @@ fn expect_ribbon(tab: BrowserTab, route: Route, maze: Maze) {
   last = route[route.size - 1]
   expect distance_to(Track(maze, last.from, last.to).points(200), ribbon[ribbon.size - 1]) < reach
   expect (tab.count(css(".chosen .stall")) == 1) == last.is_stall
+
+  // It stays at that height over this notch's own cart, through each jump and to where it stops.
+  poses = Ride(run, maze).poses
+  expect ribbon.size == poses.size
+  for i, pose in poses {
+    expect reach - 2.0 < distance_to(ribbon[i..i + 1], pose.at) < reach
+  }
 }
 
 fn expect_speeds(tab: BrowserTab, run: Run, maze: Maze) {
