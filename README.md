@@ -20,7 +20,7 @@ Those about mazes hold for any maze, and not just these twelve.
 - A strength is a whole notch from 1 to 60.
 - The range that's recorded for a shove holds every notch that takes the same route with that ballast, and no other. Such notches always form one unbroken range, and no notch is in two.
 - The record that's rebuilt from a save has a range for each saved shove that wasn't a replay, in order, and no others.
-- A ribbon is drawn from the run of its range's middle notch, and that run takes the recorded route.
+- The run that's picked to stand for a range takes the recorded route.
 - A gem is only ever in a chamber that some strength and ballast reach. Every chamber has exactly one, so every mine can be finished.
 - A maze is refused just when it's empty, has a track that doesn't lead to a later place, or has a chamber that no launch reaches.
 - At a fork or a gap, a cart at or over the threshold takes the fast branch, and any slower one takes the slow branch.
@@ -49,6 +49,7 @@ Each of these would be a panic, and the tests show that none happens in the twel
 ### Only tested
 
 - All that's drawn and written. For every notch of every ballast in every mine, drawing.tests compares the dial, the strip, the ribbon, the speed tags and the headline with a real run. It also reads back each range's color, and each mine's signs and arrows. It reads the markup, and not pixels. The cart's animation is checked against its route for every launch in every mine.
+- The bright ribbon jumps and stalls just where the chosen notch's cart does. A faint one has the shape of its range's middle notch.
 - A route has the hue of the chamber that it ends in, or is a warm or a cool gray if it stalls, and keeps its color as others are found. In each mine, different routes' colors are at least 0.08 apart in Oklab, about four times the least that can be noticed, and at least 0.25 from an untried notch. That's for full color vision, and ribbons that aren't chosen are fainter.
 - Doing what a hint's words say finds the jewel that they name, in every mine.
 - Each mine's layout, routes and par are still the ones in surveys.txt.

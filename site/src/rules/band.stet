@@ -53,8 +53,8 @@ pub fn Band.around(launch: Launch, maze: Maze) -> Band {
   Band { ballast, low, high, route }
 }
 
-// A route doesn't say how far its carts fly at a gap, or just where they stall. Its ribbon takes
-// those from this run.
+// A route doesn't say how far its carts fly at a gap, or just where they stall. While the dial is
+// elsewhere, its ribbon takes those from this run.
 pub fn Band.middle_run(self, maze: Maze) -> Run {
   claim if @low <= @high and is_exact(self, maze) { result.route == @route }
 

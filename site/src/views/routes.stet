@@ -17,23 +17,29 @@ const lane_width = 0.55
 pub view Ribbons(book: Logbook, launch: Launch) {
   for band in book.bands_for(launch.ballast) key "{band.ballast.name} {band.low}" {
     <Tinted tint={route_color(band.route, book)}>
-      <Ribbon band={band} maze={book.mine.maze} is_chosen={band.has(launch)}/>
+      <Ribbon
+        band={band}
+        maze={book.mine.maze}
+        chosen={if band.has(launch) { launch } else { none }}
+      />
     </Tinted>
   }
 }
 
-view Ribbon(band: Band, maze: Maze, is_chosen: Bool) {
-  live ride = Ride(band.middle_run(maze), maze)
+// While the dial is on one of its notches, a ribbon jumps and stalls just where that cart does.
+view Ribbon(band: Band, maze: Maze, chosen: Launch?) {
+  live is_chosen = chosen is not none
+  live ride = Ride(chosen.map(launch => maze.run(launch)) else band.middle_run(maze), maze)
   live lift = 4.0 + lane_width * F64(band.low + band.high) / 2.0
   live points = @ride.poses.map(pose => pose.at.toward(pose.angle - pi / 2.0, @lift))
 
-  <g class="ribbon" class.chosen={is_chosen}>
+  <g class="ribbon" class.chosen={@is_chosen}>
     <path
       class="lane"
       d={line_through(@points)}
       stroke-width={max(6.0, lane_width * F64(band.high - band.low + 1))}
     />
-    if is_chosen { <path class="thread" d={line_through(@points)}/> }
+    if @is_chosen { <path class="thread" d={line_through(@points)}/> }
     if band.route.any(leg => leg.is_stall) and @points.last() is some(end) {
       <path class="stall" d="M{end.svg()}m-8-8l16 16m0-16l-16 16"/>
     }
