@@ -27,11 +27,7 @@ task accompany {
 
 fn tune_for_now() -> List<Note> {
   if @has_stalled { return tunes.groan }
-  if game.legs_done == 0 { return tunes.twang }
-  at = game.legs_begun[game.legs_done - 1].to
-  missing = game.book.missing_gems().map(gem => gem.chamber)
-  if missing == [at] { return tunes.fanfare }
-  tunes.arrival(game.mine.maze.places[at].feature, missing.has(at))
+  tunes.after_legs(game.legs_begun[..game.legs_done], game.book)
 }
 
 fn play(note: Note, context: AudioContext) {

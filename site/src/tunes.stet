@@ -1,14 +1,23 @@
 // What each moment of a ride sounds like.
-import ./rules/maze { Feature }
+import ./rules/logbook { Logbook }
+import ./rules/maze { Feature, Leg }
 
 // A note slides from one pitch to the other. Pitches are in hertz, and times in seconds.
 pub data Note { from: F64, to: F64, length: F64, delay: F64 = 0.0 }
 
-pub const twang: List<Note> = [Note { from: 90, to: 330, length: 0.25 }]
+const twang: List<Note> = [Note { from: 90, to: 330, length: 0.25 }]
 pub const groan: List<Note> = [Note { from: 260, to: 80, length: 0.7 }]
-pub const fanfare: List<Note> = chimes([523.0, 659.0, 784.0, 1047.0, 784.0, 1047.0, 1319.0])
+const fanfare: List<Note> = chimes([523.0, 659.0, 784.0, 1047.0, 784.0, 1047.0, 1319.0])
 
-pub fn arrival(feature: Feature, is_first_visit: Bool) -> List<Note> {
+// This is played once the cart has rolled these legs. The logbook is from before its shove.
+pub fn after_legs(rolled: [Leg], book: Logbook) -> List<Note> {
+  at = rolled.last()?.to else return twang
+  missing = book.missing_gems().map(gem => gem.chamber)
+  if missing == [at] { return fanfare }
+  arrival(book.mine.maze.places[at].feature, missing.has(at))
+}
+
+fn arrival(feature: Feature, is_first_visit: Bool) -> List<Note> {
   match feature {
     :rail(_) => []
     :fork(_) => knocks(2, 700.0)
