@@ -56,7 +56,7 @@ Each of these would be a panic, and the tests show that none happens in the twel
 - Par is one and a half shoves for each chamber, rounded down. It earns three stars, up to one more shove for each chamber earns two, and any finish earns one.
 - Changing the controls or the mine during a ride skips to its end.
 - Progress is saved in the browser, and shared between its tabs. A shove is saved as soon as it's made, so it counts even if the page is reloaded or closed during its ride. The tab that it's made in shows the result only when the ride is over.
-- The sounds play without an error. Nobody has listened to them.
+- The sounds play without an error, and the fanfare comes just when the cart rolls into the last chamber. Nobody has listened to them.
 
 ## The code
 

@@ -1,6 +1,6 @@
 // What each moment of a ride sounds like.
 import ./rules/logbook { Logbook }
-import ./rules/maze { Feature, Leg }
+import ./rules/maze { Feature, Leg, visits }
 
 // A note slides from one pitch to the other. Pitches are in hertz, and times in seconds.
 pub data Note { from: F64, to: F64, length: F64, delay: F64 = 0.0 }
@@ -13,7 +13,7 @@ const fanfare: List<Note> = chimes([523.0, 659.0, 784.0, 1047.0, 784.0, 1047.0, 
 pub fn after_legs(rolled: [Leg], book: Logbook) -> List<Note> {
   at = rolled.last()?.to else return twang
   missing = book.missing_gems().map(gem => gem.chamber)
-  if missing == [at] { return fanfare }
+  if missing.has(at) and missing.all(chamber => visits(rolled, chamber)) { return fanfare }
   arrival(book.mine.maze.places[at].feature, missing.has(at))
 }
 
