@@ -35,6 +35,13 @@ test "on a phone, the map and the Shove button are on the screen together" {
   }
 }
 
+test "the Shove button is on the first screen of a phone whose browser's bars are showing" {
+  tab = open_game()
+  tab.resize(390, 664)
+  button = tab.bounding_box("Shove")
+  expect button.y + button.height <= 664.0
+}
+
 test "random clicking, typing and reloading never breaks the page" {
   set_time_limit(2m)
   tab = open_game()
