@@ -1,6 +1,8 @@
-import test_tabs { css }
+import json
+import test_tabs { BrowserTab, css }
 import ./levels { Level }
 import ./playing { open_game, win }
+import ./progress { Progress }
 
 with test_tabs
 
@@ -40,6 +42,43 @@ test "the Shove button is on the first screen of a phone whose browser's bars ar
   tab.resize(390, 664)
   button = tab.bounding_box("Shove")
   expect button.y + button.height <= 664.0
+}
+
+// These are what a browser leaves for the page, on phones and tablets held each way.
+const screens: List<(Int, Int)> = [
+  (320, 568), (360, 560), (375, 553), (390, 664), (412, 780), (430, 740), (500, 620), (600, 800),
+  (768, 950), (500, 480), (568, 320), (667, 331), (740, 300), (844, 340), (1024, 690),
+]
+
+fn expect_fit(tab: BrowserTab) {
+  for (width, height) in screens {
+    tab.resize(width, height)
+    expect not tab.overflows_horizontally(css("html"))
+    expect tab.bounding_box(css(".viewport")).height >= 140.0
+    for box in tab.bounding_boxes(css("button, .face, .tally, .notice > *")) {
+      expect 0.0 <= box.x and box.x + box.width <= F64(width)
+      expect 0.0 <= box.y and box.y + box.height <= F64(height)
+    }
+  }
+}
+
+test "on any small screen, the map, the notice and every control fit without scrolling" {
+  set_time_limit(2m)
+
+  // The first mine has the longest advice, and The Old Workings has the longest name.
+  tab = open_game()
+  expect_fit(tab)
+  var saved = Progress()
+  for level in Level.all {
+    for gem in level.mine().gems { saved.record(level, gem.launch) }
+  }
+
+  tab.store(:local, "progress", json.encode(saved))
+  for level in [Level.old_workings, :mother_lode] {
+    playing.enter(tab, level)
+    expect tab.count(css(".won")) == 1
+    expect_fit(tab)
+  }
 }
 
 test "random clicking, typing and reloading never breaks the page" {
