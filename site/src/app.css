@@ -3,10 +3,10 @@ main { display: grid; grid-template: minmax(0, 1fr) / minmax(0, 1fr) 21rem; }
 .stage { display: grid; grid-template: minmax(0, 1fr) auto / minmax(0, 1fr); }
 .viewport { position: relative; overflow: hidden; }
 
+/* On a short screen the map gives way, so that the controls stay in view under it. */
 @media (max-width: 66rem) and (orientation: portrait) {
-  .game { display: block; height: auto; }
-  main { display: block; }
-  .viewport { height: min(80vw, 55dvh); }
+  main { grid-template: minmax(9rem, min(80vw, 55dvh)) auto auto / minmax(0, 1fr); align-content: start; }
+  .stage { display: contents; }
 }
 
 /* The map's zoom buttons go in the one corner that never has a chamber. */

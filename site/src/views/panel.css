@@ -8,5 +8,8 @@
 }
 
 @media (max-width: 66rem) and (orientation: portrait) {
-  .panel { border-top: 1px solid var(--border); border-left: 0; }
+  .panel { overflow-y: visible; border-top: 1px solid var(--border); border-left: 0; }
+
+  /* The report runs on below the screen, and takes no room from the map. */
+  .panel :global(.report) { height: 0; }
 }

@@ -23,3 +23,8 @@
   .notice, .won strong { font-size: 0.85rem; }
   .won .stars { font-size: 1.3rem; }
 }
+
+@media (max-width: 42rem) and (orientation: landscape) {
+  .notice { padding-inline: 0.5rem; }
+  .won { flex-wrap: wrap; gap: 0.3rem 0.6rem; text-align: center; }
+}

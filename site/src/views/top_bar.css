@@ -5,7 +5,7 @@ h1 { margin: 0; font-size: 1.45rem; color: var(--brass); white-space: nowrap; }
 
 @media (max-width: 50rem) {
   header { padding-inline: 0.7rem; }
-  h1 { font-size: 1.2rem; }
+  h1 { overflow: hidden; font-size: 1.2rem; text-overflow: ellipsis; }
 }
 
 @media (max-width: 50rem) and (orientation: portrait) {
