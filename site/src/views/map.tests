@@ -31,3 +31,12 @@ test "the arrows are on a fork's fast branch" {
   expect tab.bounding_box(css("{fork} .arrow:first-of-type")).y
     < tab.bounding_box(css("{fork} .pivot")).y - 20.0
 }
+
+test "on a phone that's on its side, the cart is still in view late in a ride" {
+  tab = playing.open_saved(:old_workings, [])
+  tab.resize(844, 340)
+  tab.set_frame_rate(10)
+  tab.click("Shove")
+  wait(5s)
+  expect tab.bounding_box(css(".gauge")).x > 0.0
+}
