@@ -1,4 +1,5 @@
 import test_tabs { css, wait }
+import ../levels { Level }
 import ../playing { open_game }
 
 with test_tabs
@@ -39,4 +40,32 @@ test "on a phone that's on its side, the cart is still in view late in a ride" {
   tab.click("Shove")
   wait(5s)
   expect tab.bounding_box(css(".gauge")).x > 0.0
+}
+
+test "in a frame of any shape, the map is in the middle, and a close view keeps the cart in sight" {
+  set_time_limit(2m)
+
+  // These are the smallest mine and the largest, and both rides go to the far end.
+  (level, strength) = each((Level.first_shift, 60), (Level.mother_lode, 20))
+  (width, height) = each((375, 553), (390, 800), (844, 340), (700, 600), (1920, 950))
+  tab = playing.open_saved(level, [])
+  tab.resize(width, height)
+  tab.set_frame_rate(10)
+  wait(1s)
+  (frame, map) = (tab.bounding_box(css(".viewport")), tab.bounding_box(css(".map")))
+  expect (map.x + map.width / 2.0 - frame.x - frame.width / 2.0).abs() < 1.0
+  expect (map.y + map.height / 2.0 - frame.y - frame.height / 2.0).abs() < 1.0
+
+  for _ in 0..2 { tab.click("Zoom in") }
+  tab.type("Strength", "{strength}")
+  tab.click("Shove")
+  wait(300ms)
+  while tab.is_visible("Skip") {
+    for part in tab.bounding_boxes(css(".gauge, .rolling .wheel")) {
+      expect frame.x <= part.x and part.x + part.width <= frame.x + frame.width
+      expect frame.y <= part.y and part.y + part.height <= frame.y + frame.height
+    }
+
+    wait(500ms)
+  }
 }
