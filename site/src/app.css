@@ -1,7 +1,7 @@
 .game { display: grid; grid-template: auto minmax(0, 1fr) / minmax(0, 1fr); height: 100dvh; }
 main { display: grid; grid-template: minmax(0, 1fr) / minmax(0, 1fr) 21rem; }
 .stage { display: grid; grid-template: minmax(0, 1fr) auto / minmax(0, 1fr); }
-.viewport { position: relative; overflow: hidden; }
+.viewport { container-type: size; position: relative; overflow: hidden; }
 
 /* On a short screen the map gives way, so that the controls stay in view under it. */
 @media (max-width: 66rem) and (orientation: portrait) {
@@ -11,3 +11,6 @@ main { display: grid; grid-template: minmax(0, 1fr) / minmax(0, 1fr) 21rem; }
 
 /* The map's zoom buttons go in the one corner that never has a chamber. */
 .viewport :global(:has(> button[aria-label="Zoom in"])) { right: auto; left: 0.5rem; }
+
+/* A Zoom is in shares of the box round the map, so that box mustn't stretch across a wide frame. */
+.viewport :global(:has(> .map)) { width: fit-content; margin-inline: auto; }

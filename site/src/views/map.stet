@@ -45,7 +45,13 @@ pub view MineMap() {
       if @zoom.scale > 1.0 and event.key.starts_with("Arrow") { event.stop_propagation() }
     }
   >
-    <svg class="map" viewBox="0 0 {@size.x} {@size.y}" role="img" aria-label="The mine">
+    <svg
+      class="map"
+      viewBox="0 0 {@size.x} {@size.y}"
+      style.width="min(100cqw, {100.0 * @size.x / @size.y}cqh)"
+      role="img"
+      aria-label="The mine"
+    >
       <Scenery maze={@maze}/>
       <Ribbons book={game.book} launch={game.launch}/>
       <Fixtures mine={game.mine} visited={game.lit_chambers} ridden={game.legs_begun}/>

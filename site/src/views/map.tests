@@ -55,6 +55,7 @@ test "in a frame of any shape, the map is in the middle, and a close view keeps 
   (frame, map) = (tab.bounding_box(css(".viewport")), tab.bounding_box(css(".map")))
   expect (map.x + map.width / 2.0 - frame.x - frame.width / 2.0).abs() < 1.0
   expect (map.y + map.height / 2.0 - frame.y - frame.height / 2.0).abs() < 1.0
+  expect min(frame.width - map.width, frame.height - map.height).abs() < 1.0
 
   for _ in 0..2 { tab.click("Zoom in") }
   tab.type("Strength", "{strength}")
