@@ -6,9 +6,10 @@ import ./views/panel { Panel }
 import ./views/score { Notice }
 import ./views/top_bar { TopBar }
 import ./game
+import ./progress { Progress }
 
 // No control wipes a dial without asking first.
-claim before game.start_over() { dialog.confirm returned true }
+claim before Progress.start_over(_, _) { dialog.confirm returned true }
 
 view Page() {
   <div class="game dark" on.keydown={keys.press(event)}>
