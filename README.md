@@ -11,6 +11,16 @@ Turn the dial to a strength, pick a ballast, and press **Shove**. After the run,
 
 It's written in Stet, whose pages are experimental. This one has only been tried in Chromium.
 
+## Questions for the owner
+
+The spec doesn't settle these, so each is left as it was built.
+
+- **Should the player be told when a save can't be read?** One bad value hides the progress in all twelve mines, without a word. The old text is kept in the browser under `progress.unread`, but the page can't bring it back. The page itself never writes such a save.
+- **Should a best score that was edited by hand be believed?** It is, even "-4 shoves", which no play can then beat. Checking it would mean saving the winning shoves too.
+- **Should routes differ by more than color?** With red-green color blindness, Sapphire and Amethyst, or Topaz and Peridot, are only about 0.05 apart in Oklab. The bracket and the headline still give the chosen range.
+- **Should "Next mine" skip mines that are finished?** It doesn't, so the ending only shows in the twelfth mine, even if another was finished last.
+- **Should a tab keep its own mine through a reload?** It opens the mine that was last entered in any tab.
+
 ## The rules that it keeps
 
 ### Proved
@@ -36,8 +46,8 @@ Those about mazes hold for any maze, and not just these twelve.
 ### Where the proofs stop
 
 - They are about values. None says what's drawn, how a hint is worded, or that the page hands the right mine and launch to the rules.
-- They take the constants in rules/cart.stet as given, and the claims there restate its formulas. The numbers are tested against answers that were worked out separately.
-- Those on the save cover each change to it, but not the browser's storage. A best score that was edited by hand is believed, and a save that can't be read is set aside. If shoves are made in two tabs within a few milliseconds, one may be lost.
+- They take the constants in rules/cart.stet as given, and the claims there restate its formulas. The numbers are tested against answers that were worked out separately. Which places count as chambers, and a hint's three shoves and ten notches, are also taken as given, and tested.
+- Those on the save cover a shove and starting over. They don't cover the browser's storage, or stop new code from replacing the whole save. If shoves are made in two tabs within a few milliseconds, one may be lost.
 
 ### Checked as it runs
 
