@@ -11,15 +11,27 @@ Turn the dial to a strength, pick a ballast, and press **Shove**. After the run,
 
 It's written in Stet, whose pages are experimental. This one has only been tried in Chromium.
 
-## Questions for the owner
+## Saves, the ending and the dial's marks
 
-The spec doesn't settle these, so each is left as it was built.
+**Damage costs only the mine that it's in.**
 
-- **Should the player be told when a save can't be read?** One bad value hides the progress in all twelve mines, without a word. The old text is kept in the browser under `progress.unread`, but the page can't bring it back. The page itself never writes such a save.
-- **Should a best score that was edited by hand be believed?** It is, even "-4 shoves", which no play can then beat. Checking it would mean saving the winning shoves too.
-- **Should routes differ by more than color?** With red-green color blindness, Sapphire and Amethyst, or Topaz and Peridot, are only about 0.05 apart in Oklab. The bracket and the headline still give the chosen range.
-- **Should "Next mine" skip mines that are finished?** It doesn't, so the ending only shows in the twelfth mine, even if another was finished last.
-- **Should a tab keep its own mine through a reload?** It opens the mine that was last entered in any tab.
+- A mine's saved entry is damaged if it can't be read, has a shove that isn't a real launch, or has a best score that isn't a whole number of 1 or more. That mine starts afresh, with no best score. Every other mine keeps its shoves and best score.
+- If the save can't be read at all, every mine starts afresh.
+- A message names the damaged mines, or says that it was all of them. It stays until it's dismissed, through shoves and reloads, and then doesn't return for the same damage. The game can be played while it shows.
+- The old text is kept in the browser, under `progress.unread`.
+- A best score of 1 or more is believed, even if it was edited by hand.
+
+**A mine is finished once it has a best score,** even if it was started over since.
+
+- "Next mine" goes to the first unfinished mine after this one, going round from the twelfth to the first. When there's none, any complete mine shows the ending in place of the button.
+- A reloaded tab opens the mine that was last entered in any tab.
+
+**The dial can be read without color.**
+
+- Wherever two known ranges touch, on the dial and on each ballast's strip, there's a divider.
+- A range that ends in a stall is striped, even if it passes a chamber first.
+- The panel lists the chosen ballast's known ranges in notch order, in the headline's words, and marks the one that the dial is on. Choosing a row turns the dial to its lowest notch, and costs no shove. With no known range there's no list.
+- None of these shows a ride's result before the ride is over, or anything about an untried notch.
 
 ## The rules that it keeps
 
