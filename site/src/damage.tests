@@ -1,6 +1,12 @@
 // What the page does with a save that's damaged.
+import json
+import random
 import test_tabs { BrowserTab, css }
+import ./levels { Level }
 import ./playing { open_game }
+import ./progress { Progress }
+import ./rules/cart { Launch }
+import ./rules/logbook { Logbook }
 
 with test_tabs
 
@@ -46,4 +52,93 @@ test "a shove of 61 in the second mine doesn't cost the first its win" {
 test "a best score under 1 is dropped, and any other is believed" {
   tab = open_with(bad_scores)
   expect standings(tab)[..4] == ["★★★ 2 shoves", "4 chambers", "5 chambers", "5 chambers"]
+}
+
+// Each of these stands for one mine's whole entry, in which SHOVE is a real launch.
+const bad_entries: List<Text> = [
+  "null",
+  "7",
+  `"hello"`,
+  "[SHOVE]",
+  `{"best":3,"shoves":SHOVE}`,
+  `{"best":3,"shoves":[SHOVE,null]}`,
+  `{"best":3,"shoves":[SHOVE,{"strength":0,"ballast":"empty"}]}`,
+  `{"best":3,"shoves":[{"strength":61,"ballast":"sand"},SHOVE]}`,
+  `{"best":3,"shoves":[{"strength":2.5,"ballast":"sand"}]}`,
+  `{"best":3,"shoves":[{"strength":2,"ballast":"gold"}]}`,
+  `{"best":3,"shoves":[{"strength":2}]}`,
+  `{"best":0,"shoves":[SHOVE]}`,
+  `{"best":-1,"shoves":[SHOVE]}`,
+  `{"best":1.5,"shoves":[SHOVE]}`,
+  `{"best":"3","shoves":[SHOVE]}`,
+  `{"best":1e999,"shoves":[SHOVE]}`,
+  `{"best":"\ud800"}`,
+  // A strict parser refuses a whole text for any of these, which repeat a name or nest deeply.
+  `{"best":3,"best":4}`,
+  `{"best":3},"NAME":{"best":4}`,
+  "[".repeat(20_000) + "]".repeat(20_000),
+]
+
+// No two mines' sound entries are alike, so one can't pass for another.
+fn sound_entry(level: Level) -> Text {
+  json.fill(`{"shoves":[{"strength":?,"ballast":"sand"}],"best":?}`, level.number(), level.number())
+}
+
+fn save_with(bad_entry: Str, damaged: [Level]) -> Text {
+  entries = Level.all.map(level => {
+    entry = if damaged.has(level) { "{bad_entry}" } else { sound_entry(level) }
+    `"NAME":ENTRY`.replace("ENTRY", entry).replace("NAME", level.name)
+  })
+
+  `{"attempts":{ALL}}`
+    .replace("ALL", entries.join(","))
+    .replace("SHOVE", `{"strength":9,"ballast":"iron"}`)
+}
+
+fn expect_standings(tab: BrowserTab, damaged: [Level]) {
+  expect standings(tab) == Level.all.map(level => if damaged.has(level) {
+    "{level.chambers} chambers"
+  } else {
+    "★★★ {level.number().with_noun("shove")}"
+  })
+}
+
+test "damage of any kind costs just the mines that it's in, through shoves and reloads" {
+  set_time_limit(3m)
+  kind = each(0..bad_entries.size)
+  var rng = random.new(kind), levels = Level.all[..].map(level => level)
+  rng.shuffle(edit levels)
+  damaged = levels[..1 + kind % 3]
+  save = save_with(bad_entries[kind], damaged)
+  tab = open_with(save)
+  expect_standings(tab, damaged)
+
+  // The shove is made in a damaged mine or a sound one, by turns.
+  played = levels[if kind % 2 == 0 { 0 } else { 3 }]
+  playing.enter(tab, played)
+  playing.shove(tab, 24)
+  tab.reload()
+  expect_standings(tab, damaged)
+  expect tab.stored(:local, "progress.unread") == save
+
+  kept = json.decode<Progress>(tab.stored(:local, "progress") else panic("the shove was saved"))
+  for level in Level.all {
+    var shoves = List<Launch>()
+    if not damaged.has(level) {
+      shoves.push(Launch { strength: level.number(), ballast: :sand })
+    }
+
+    if level == played { shoves.push(Launch { strength: 24, ballast: :empty }) }
+    expect kept.logbook(level).bands == Logbook(level.mine(), shoves: shoves).bands
+  }
+}
+
+test "a tab that hasn't heard of the damage doesn't save over the other mines" {
+  tab = open_game()
+  save = save_with("null", [:first_shift])
+  tab.store(:local, "progress", save, is_heard: false)
+  playing.shove(tab, 24)
+  tab.reload()
+  expect tally(tab) == ["1 of 3", "1 shove"] and tab.stored(:local, "progress.unread") == save
+  expect_standings(tab, [:first_shift])
 }
