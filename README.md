@@ -52,6 +52,7 @@ Those about mazes hold for any maze, and not just these twelve.
 - The score counts shoves up to the one that completed the mine. Stalls count, but replays and shoves after the finish don't.
 - A best score is never lost and never gets worse. A new shove changes it only in a mine that's then complete, and leaves it the lower of itself and that mine's score.
 - A replay changes nothing in the save. Any other shove is added to its own mine's. Starting over wipes that mine's shoves and keeps its best score. Neither touches another mine.
+- A save is never loaded with a best score under 1. Once a damaged save has been split into its entries, each mine gets just the shoves and best score in its own entry, or none if that one is damaged, whatever the others hold. Splitting it, and telling what's damaged, are only tested.
 - There's a hint just when the mine is unfinished and the last three shoves found no new chamber. It's for a chamber that hasn't been visited, and its ballast and ten notches hold an untried launch that gets there.
 - The page starts a mine over only after the player has said yes. This one rests on Stet's experimental model of a page.
 
@@ -59,7 +60,7 @@ Those about mazes hold for any maze, and not just these twelve.
 
 - They are about values. None says what's drawn, how a hint is worded, or that the page hands the right mine and launch to the rules.
 - They take the constants in rules/cart.stet as given, and the claims there restate its formulas. The numbers are tested against answers that were worked out separately. Which places count as chambers, and a hint's three shoves and ten notches, are also taken as given, and tested.
-- Those on the save cover a shove and starting over. They don't cover the browser's storage, or stop new code from replacing the whole save. If shoves are made in two tabs within a few milliseconds, one may be lost.
+- Those on the save cover reading it, a shove and starting over. They don't cover the browser's storage, or stop new code from replacing the whole save. If shoves are made in two tabs within a few milliseconds, one may be lost.
 
 ### Checked as it runs
 
@@ -80,6 +81,7 @@ Each of these would be a panic, and the tests show that none happens in the twel
 - A phone's view moves in for a ride, and any view that's zoomed in keeps the cart in sight, in a tall frame or a wide one.
 - Changing the controls or the mine during a ride skips to its end.
 - Progress is saved in the browser, and shared between its tabs. A shove is saved as soon as it's made, so it counts even if the page is reloaded or closed during its ride. The tab that it's made in shows the result only when the ride is over.
+- Each of twenty kinds of damage costs just the mines that it's in, through a shove and a reload, and the old text is kept aside.
 - The sounds play without an error, and the fanfare comes just when the cart rolls into the last chamber. Nobody has listened to them.
 
 ## The code

@@ -12,7 +12,15 @@ const double_click_seconds = 0.35
 // The cart stays where it stopped for this long, before it's hauled back to the spring.
 const rest_seconds = 0.7
 
-live saved = storage.slot("progress", Progress())
+// A slot that can't read its text goes on from its default, and keeps that text aside before it
+// saves over it. So `saved` refuses any damage, and its default is whatever can be salvaged.
+live salvaged = storage.slot("progress", Progress(), from_text: Progress.salvage)
+live saved = storage.slot("progress", @salvaged.value, from_text: Progress.read_intact)
+
+fn change_save(change: pure fn(edit Progress)) {
+  @salvaged.read_again()
+  @saved.change(change)
+}
 
 // A shove is saved as soon as it's made. Until its ride is over, the page goes on showing the
 // progress from before it, so that nothing gives the ending away.
@@ -83,7 +91,7 @@ pub fn shove_or_skip() {
 fn shove() {
   @before_ride = @saved.value
   (played, made) = (@level, @launch)
-  @saved.change(it => it.record(played, made))
+  change_save(it => it.record(played, made))
   @ride = Ride(@mine.maze.run(@launch), @mine.maze)
   @ride_seconds = 0.0
 }
@@ -99,7 +107,7 @@ pub fn enter(level: Level) {
 pub fn start_over() {
   finish_ride()
   played = @level
-  @saved.change(it => it.start_over(played))
+  change_save(it => it.start_over(played))
 }
 
 task roll {

@@ -8,6 +8,11 @@ import ./rules/logbook { Logbook, is_log_of, is_replay, logs_score_alike }
 // `best` is the fewest shoves in which the mine has ever been finished.
 data Attempt { shoves: List<Launch> = [], best: Int? = none }
 
+Attempt is Json
+
+// A shove that isn't a real launch can't be read at all, so only the score is left to test.
+fn Attempt.is_sound(self) -> Bool { @best is none or @best is some(1..) }
+
 // The keys are the levels' names.
 pub type Progress { attempts: Map<Text, Attempt> = Map() }
   // A best score is never lost, and never gets worse.
@@ -20,6 +25,75 @@ pub type Progress { attempts: Map<Text, Attempt> = Map() }
 pub Progress is Json
 
 pub fn Progress.new() -> Progress { Progress {} }
+
+// Returns none for a save that has any damage.
+pub fn Progress.read_intact(save: Str) -> Progress? {
+  claim if result is some(progress) { has_real_scores(progress) }
+
+  progress = try json.try_decode<Progress>(save)
+  if progress.attempts.all((_, attempt) => attempt.is_sound()) { progress } else { none }
+}
+
+spec fn has_real_scores(progress: Progress) -> Bool {
+  every level: Level {
+    if progress.best(level) is some(best) { best >= 1 }
+  }
+}
+
+// Reads a save one mine at a time, so that damage costs only the mine that it's in.
+pub fn Progress.salvage(save: Str) -> Progress {
+  claim has_real_scores(result)
+
+  Progress.of_entries(entries_in(save) catch _ { return Progress() })
+}
+
+// The text that the save has for each mine. A damaged save may have more than one.
+fn entries_in(save: Str) -> Map<Text, List<Text>> {
+  // With these options, only bad syntax in an entry stops the others from being found.
+  document = json.parse_with(save, json.Options { allow_duplicates: true, keep_deeper_raw: true })
+  var entries = Map<Text, List<Text>>()
+  for field in document.root().entries() {
+    if field.name != "attempts" or not field.value.has_value() { continue }
+    for entry in field.value.entries() {
+      entries.get_or_insert(entry.name, []).push(entry.value.json())
+    }
+  }
+
+  entries
+}
+
+// Returns none for an entry that's damaged.
+fn read_entry(texts: [Text]) -> Attempt? {
+  [text] = texts else return none
+  attempt = try json.try_decode<Attempt>(text)
+  if attempt.is_sound() { attempt } else { none }
+}
+
+fn Progress.of_entries(entries: Map<Text, List<Text>>) -> Progress {
+  // Each mine gets just what its own entry holds, whatever the other entries are.
+  claim every level: Level {
+    if entries.get(level.name) is some(texts) and read_entry(texts) is some(attempt) {
+      result.shoves(level) == attempt.shoves and result.best(level) == attempt.best
+    } else {
+      result.shoves(level).is_empty() and result.best(level) is none
+    }
+  }
+
+  var attempts = Map<Text, Attempt>()
+  for name, texts in entries {
+    invariant every key: Text {
+      if entries.get(key) is some(own) and not _rest.has(key) {
+        attempts.get(key) == (read_entry(own) else Attempt {})
+      } else {
+        not attempts.has(key)
+      }
+    }
+
+    attempts[name] = read_entry(texts) else Attempt {}
+  }
+
+  Progress { attempts }
+}
 
 fn Progress.shoves(self, level: Level) -> List<Launch> { @attempts.get(level.name)?.shoves else [] }
 
