@@ -53,6 +53,7 @@ Those about mazes hold for any maze, and not just these twelve.
 - A best score is never lost and never gets worse. A new shove changes it only in a mine that's then complete, and leaves it the lower of itself and that mine's score.
 - A replay changes nothing in the save. Any other shove is added to its own mine's. Starting over wipes that mine's shoves and keeps its best score. Neither touches another mine.
 - A save is never loaded with a best score under 1. Once a damaged save has been split into its entries, each mine gets just the shoves and best score in its own entry, or none if that one is damaged, whatever the others hold. Splitting it, and telling what's damaged, are only tested.
+- Dismissing the message about damage changes no mine's shoves or best score.
 - There's a hint just when the mine is unfinished and the last three shoves found no new chamber. It's for a chamber that hasn't been visited, and its ballast and ten notches hold an untried launch that gets there.
 - The page starts a mine over only after the player has said yes. This one rests on Stet's experimental model of a page.
 
@@ -81,7 +82,7 @@ Each of these would be a panic, and the tests show that none happens in the twel
 - A phone's view moves in for a ride, and any view that's zoomed in keeps the cart in sight, in a tall frame or a wide one.
 - Changing the controls or the mine during a ride skips to its end.
 - Progress is saved in the browser, and shared between its tabs. A shove is saved as soon as it's made, so it counts even if the page is reloaded or closed during its ride. The tab that it's made in shows the result only when the ride is over.
-- Each of twenty kinds of damage costs just the mines that it's in, through a shove and a reload, and the old text is kept aside.
+- Each of twenty kinds of damage costs just the mines that it's in, through a shove and a reload, and the old text is kept aside. The message names just those mines, and goes from every tab once it's dismissed. It lies over the top of the map, and covers no control.
 - The sounds play without an error, and the fanfare comes just when the cart rolls into the last chamber. Nobody has listened to them.
 
 ## The code
@@ -99,4 +100,4 @@ It's all in site/src.
 
 A change to digging/ or to the physics can dig different mines, which would then lie under players' saved shoves and best scores. surveys.tests fails if that happens, and says what to do. The page tests know the first mine's answers, which are listed in playing.tests.
 
-The page uses Stet's look, icons, dialogs, tooltips and shortcuts, and extra/zoomable for the map. It leaves out widgets/toasts, since a hint or a win should stay in view and not cover the controls, and widgets/tabs, since twelve mines with their sketches don't fit in a row.
+The page uses Stet's look, icons, dialogs, tooltips and shortcuts, and extra/zoomable for the map. It leaves out widgets/toasts, since a hint, a win or the message about damage should stay in view and not cover the controls or the list of mines, and widgets/tabs, since twelve mines with their sketches don't fit in a row.

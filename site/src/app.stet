@@ -1,6 +1,7 @@
 import widgets/dialog
 import widgets/tooltips
 import ./keys
+import ./views/damage_message { DamageMessage }
 import ./views/map { MineMap }
 import ./views/panel { Panel }
 import ./views/score { Notice }
@@ -16,7 +17,7 @@ view Page() {
     <TopBar/>
     <main>
       <div class="stage">
-        <div class="viewport"><MineMap key={game.level.name}/></div>
+        <div class="viewport"><MineMap key={game.level.name}/><DamageMessage/></div>
         <Notice/>
       </div>
       <Panel/>

@@ -81,6 +81,21 @@ test "on any small screen, the map, the notice and every control fit without scr
   }
 }
 
+test "on any small screen, the longest message about damage covers no control" {
+  set_time_limit(2m)
+  tab = open_game()
+  entries = Level.all[1..].map(level => "{json.quote(level.name)}:null")
+  tab.store(:local, "progress", "\{\"attempts\":\{{entries.join(",")}}}")
+  expect_fit(tab)
+  for (width, height) in screens {
+    tab.resize(width, height)
+    message = tab.bounding_box(css(".damage"))
+    for box in tab.bounding_boxes(css("button:not(.damage *), .face, .tally, .notice")) {
+      expect not box.overlaps(message)
+    }
+  }
+}
+
 test "random clicking, typing and reloading never breaks the page" {
   set_time_limit(2m)
   tab = open_game()

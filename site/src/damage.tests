@@ -1,7 +1,7 @@
 // What the page does with a save that's damaged.
 import json
 import random
-import test_tabs { BrowserTab, css }
+import test_tabs { BrowserTab, css, wait }
 import ./levels { Level }
 import ./playing { open_game }
 import ./progress { Progress }
@@ -18,6 +18,8 @@ fn open_with(save: Str) -> BrowserTab {
 }
 
 fn tally(tab: BrowserTab) -> List<Text> { tab.texts(css(".tally strong")) }
+
+fn message(tab: BrowserTab) -> List<Text> { tab.texts(css(".damage p")) }
 
 // What the list of mines says under each one's name.
 fn standings(tab: BrowserTab) -> List<Text> {
@@ -52,6 +54,71 @@ test "a shove of 61 in the second mine doesn't cost the first its win" {
 test "a best score under 1 is dropped, and any other is believed" {
   tab = open_with(bad_scores)
   expect standings(tab)[..4] == ["★★★ 2 shoves", "4 chambers", "5 chambers", "5 chambers"]
+}
+
+test "the message names the damaged mine, and doesn't return once it's dismissed" {
+  tab = open_with(bad_shove)
+  expect message(tab) == ["The save for The Long Drop was damaged, so that mine starts afresh."]
+  tab.click("Dismiss")
+  expect message(tab).is_empty() and tab.stored(:local, "progress.unread") == bad_shove
+  tab.reload()
+  expect message(tab).is_empty() and tally(tab) == ["3 of 3", "3 shoves"]
+
+  playing.enter(tab, :long_drop)
+  playing.shove(tab, 1)
+  tab.reload()
+  expect message(tab).is_empty() and tally(tab) == ["1 of 4", "1 shove"]
+  expect standings(tab)[0] == "★★★ 3 shoves"
+
+  // New damage gets a new message.
+  tab.store(:local, "progress", bad_scores)
+  tab.reload()
+  expect message(tab)
+    == ["The saves for Pay Dirt and Dead Weight were damaged, so those mines start afresh."]
+}
+
+const all_afresh = "The save couldn't be read, so every mine starts afresh."
+
+test "a save that can't be read at all starts every mine afresh, and says so" {
+  save = each("hello", "", "null", "[]", `{"attempts":7}`, bad_shove[..90])
+  tab = open_with(save)
+  expect message(tab) == [all_afresh] and tally(tab) == ["0 of 3", "0 shoves"]
+  tab.click("Dismiss")
+  tab.reload()
+  expect message(tab).is_empty() and tab.stored(:local, "progress.unread") == save
+}
+
+test "there's no message with no save, or with a sound one" {
+  expect message(open_game()).is_empty()
+  for save in ["\{}", `{"attempts":null}`, bad_shove.replace("61", "60")] {
+    expect message(open_with(save)).is_empty()
+  }
+}
+
+test "the message stays through play and reloads, until any tab dismisses it" {
+  tab = open_with("hello")
+  playing.win(tab, :first_shift)
+  for label in ["Start over", "Wipe the dial"] { tab.click(label) }
+  wait(1m)
+  tab.reload()
+  other = open_game()
+  expect message(tab) == [all_afresh] and message(other) == [all_afresh]
+
+  // Dismissing it doesn't end a ride, or undo its shove.
+  for label in ["Shove", "Dismiss"] { tab.click(label) }
+  expect message(tab).is_empty() and message(other).is_empty() and tab.is_visible("Skip")
+  tab.reload()
+  expect tally(tab) == ["1 of 3", "1 shove"] and standings(tab)[0] == "★★★ 3 shoves"
+}
+
+test "with no room to keep the old text aside, it stays where it is and the game goes on" {
+  tab = open_with(bad_shove)
+  tab.set_storage_full(true)
+  tab.click(css(".damage button"))
+  playing.enter(tab, :long_drop)
+  for strength in [1, 10] { playing.shove(tab, strength) }
+  expect message(tab).is_empty() and tally(tab) == ["2 of 4", "2 shoves"]
+  expect standings(tab)[0] == "★★★ 3 shoves" and tab.stored(:local, "progress") == bad_shove
 }
 
 // Each of these stands for one mine's whole entry, in which SHOVE is a real launch.
@@ -95,7 +162,11 @@ fn save_with(bad_entry: Str, damaged: [Level]) -> Text {
     .replace("SHOVE", `{"strength":9,"ballast":"iron"}`)
 }
 
-fn expect_standings(tab: BrowserTab, damaged: [Level]) {
+fn expect_damage(tab: BrowserTab, damaged: [Level]) {
+  for level in Level.all {
+    expect message(tab)[0].contains(level.title) == damaged.has(level)
+  }
+
   expect standings(tab) == Level.all.map(level => if damaged.has(level) {
     "{level.chambers} chambers"
   } else {
@@ -111,14 +182,14 @@ test "damage of any kind costs just the mines that it's in, through shoves and r
   damaged = levels[..1 + kind % 3]
   save = save_with(bad_entries[kind], damaged)
   tab = open_with(save)
-  expect_standings(tab, damaged)
+  expect_damage(tab, damaged)
 
   // The shove is made in a damaged mine or a sound one, by turns.
   played = levels[if kind % 2 == 0 { 0 } else { 3 }]
   playing.enter(tab, played)
   playing.shove(tab, 24)
   tab.reload()
-  expect_standings(tab, damaged)
+  expect_damage(tab, damaged)
   expect tab.stored(:local, "progress.unread") == save
 
   kept = json.decode<Progress>(tab.stored(:local, "progress") else panic("the shove was saved"))
@@ -140,5 +211,5 @@ test "a tab that hasn't heard of the damage doesn't save over the other mines" {
   playing.shove(tab, 24)
   tab.reload()
   expect tally(tab) == ["1 of 3", "1 shove"] and tab.stored(:local, "progress.unread") == save
-  expect_standings(tab, [:first_shift])
+  expect_damage(tab, [:first_shift])
 }

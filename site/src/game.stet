@@ -22,6 +22,14 @@ fn change_save(change: pure fn(edit Progress)) {
   @saved.change(change)
 }
 
+// These are the mines that damage has wiped, until the player dismisses the message about them.
+pub live damaged_levels = Level.all.filter(level => @saved.value.was_damaged(level))
+
+pub fn dismiss_damage() {
+  told = @damaged_levels
+  change_save(it => for level in told { it.dismiss_damage(level) })
+}
+
 // A shove is saved as soon as it's made. Until its ride is over, the page goes on showing the
 // progress from before it, so that nothing gives the ending away.
 var before_ride = Progress()

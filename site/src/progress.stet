@@ -5,13 +5,20 @@ import ./levels { Level }
 import ./rules/cart { Launch }
 import ./rules/logbook { Logbook, is_log_of, is_replay, logs_score_alike }
 
-// `best` is the fewest shoves in which the mine has ever been finished.
-data Attempt { shoves: List<Launch> = [], best: Int? = none }
+data Attempt {
+  shoves: List<Launch> = [],
+  // This is the fewest shoves in which the mine has ever been finished.
+  best: Int? = none,
+  // This stays set until the player dismisses the message, so a reload doesn't lose that.
+  was_damaged: Bool = false,
+}
 
 Attempt is Json
 
 // A shove that isn't a real launch can't be read at all, so only the score is left to test.
 fn Attempt.is_sound(self) -> Bool { @best is none or @best is some(1..) }
+
+const after_damage = Attempt { was_damaged: true }
 
 // The keys are the levels' names.
 pub type Progress { attempts: Map<Text, Attempt> = Map() }
@@ -44,7 +51,11 @@ spec fn has_real_scores(progress: Progress) -> Bool {
 pub fn Progress.salvage(save: Str) -> Progress {
   claim has_real_scores(result)
 
-  Progress.of_entries(entries_in(save) catch _ { return Progress() })
+  entries = entries_in(save) catch _ {
+    return Progress { attempts: Map.of(Level.all, level => (level.name, after_damage)) }
+  }
+
+  Progress.of_entries(entries)
 }
 
 // The text that the save has for each mine. A damaged save may have more than one.
@@ -79,17 +90,22 @@ fn Progress.of_entries(entries: Map<Text, List<Text>>) -> Progress {
     }
   }
 
+  claim every level: Level {
+    result.was_damaged(level)
+      == (entries.get(level.name) is some(texts) and (read_entry(texts)?.was_damaged else true))
+  }
+
   var attempts = Map<Text, Attempt>()
   for name, texts in entries {
     invariant every key: Text {
       if entries.get(key) is some(own) and not _rest.has(key) {
-        attempts.get(key) == (read_entry(own) else Attempt {})
+        attempts.get(key) == (read_entry(own) else after_damage)
       } else {
         not attempts.has(key)
       }
     }
 
-    attempts[name] = read_entry(texts) else Attempt {}
+    attempts[name] = read_entry(texts) else after_damage
   }
 
   Progress { attempts }
@@ -104,6 +120,20 @@ pub fn Progress.logbook(self, level: Level) -> Logbook {
 }
 
 pub fn Progress.best(self, level: Level) -> Int? { (try @attempts.get(level.name)).best }
+
+pub fn Progress.was_damaged(self, level: Level) -> Bool {
+  @attempts.get(level.name)?.was_damaged else false
+}
+
+pub fn Progress.dismiss_damage(edit self, level: Level) {
+  claim every other: Level {
+    @shoves(other) == old @shoves(other)
+      and @best(other) == old @best(other)
+      and @was_damaged(other) == (other != level and old @was_damaged(other))
+  }
+
+  if edit @attempts.get(level.name) is some(attempt) { attempt.was_damaged = false }
+}
 
 spec fn changes_only(level: Level, before: Progress, now: Progress) -> Bool {
   every other: Level {
