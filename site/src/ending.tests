@@ -1,9 +1,11 @@
 // Where "Next mine" leads, and when the ending shows in its place.
 import json
+import random
 import test_tabs { BrowserTab, css }
 import ./levels { Level }
 import ./playing { enter, open_game, shove }
 import ./progress { Progress }
+import ./rules/cart { Launch }
 
 with test_tabs
 
@@ -45,4 +47,43 @@ test "the ending shows when First Shift is finished last, and then in any comple
   expect tab.is_visible(ending) and not tab.is_visible("Next mine")
   enter(tab, :long_drop)
   expect tab.is_visible(ending) and not tab.is_visible("Next mine")
+}
+
+test "whichever mines are finished, Next mine leads to the nearest one ahead that isn't" {
+  set_time_limit(2m)
+  here = each(0..Level.all.size)
+  ahead = Level.all[here + 1..] + Level.all[..here]
+  var rng = random.new(here)
+  tab = open_game()
+  for count in [0, 1, 2, 6] {
+    var unfinished = copy ahead
+    while unfinished.size > count { _ = unfinished.remove(rng.below(unfinished.size)) }
+
+    // An unfinished mine may have shoves, and a finished one may have none.
+    var saved = with_wins_in(Level.all.filter(level => not unfinished.has(level)))
+    for level in unfinished {
+      saved.record(level, Launch { strength: 24, ballast: :empty })
+    }
+
+    for level in ahead {
+      if rng.below(2) == 0 { saved.start_over(level) }
+    }
+
+    tab.store(:local, "progress", json.encode(saved))
+    enter(tab, Level.all[here])
+
+    expect tab.is_visible(ending) == (count == 0) and tab.is_visible("Next mine") == (count > 0)
+    nearest = unfinished.first() else continue
+    tab.click("Next mine")
+    expect tab.texts(css(".level")) == ["{nearest.number()}. {nearest.title}"]
+  }
+}
+
+test "during a ride, Next mine skips a mine that another tab has just finished" {
+  tab = open_with(with_wins_in([:first_shift]))
+  tab.click(css("#shove"))
+  tab.store(:local, "progress", json.encode(with_wins_in([:first_shift, :long_drop])))
+  expect tab.is_visible("Skip")
+  tab.click("Next mine")
+  expect tab.texts(css(".level")) == ["3. Pay Dirt"]
 }
