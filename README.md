@@ -23,7 +23,7 @@ It's written in Stet, whose pages are experimental. This one has only been tried
 
 **A mine is finished once it has a best score,** even if it was started over since.
 
-- "Next mine" goes to the first unfinished mine after this one, going round from the twelfth to the first. When there's none, any complete mine shows the ending in place of the button.
+- "Next mine" goes to the first unfinished mine after this one, going round from the twelfth to the first. When there's none, any complete mine shows the ending in place of the button. It never leads back to the same mine, even if a save that was edited by hand has that one complete with no best score.
 - A reloaded tab opens the mine that was last entered in any tab.
 
 **The dial can be read without color.**
@@ -54,6 +54,7 @@ Those about mazes hold for any maze, and not just these twelve.
 - A replay changes nothing in the save. Any other shove is added to its own mine's. Starting over wipes that mine's shoves and keeps its best score. Neither touches another mine.
 - A save is never loaded with a best score under 1. Once a damaged save has been split into its entries, each mine gets just the shoves and best score in its own entry, or none if that one is damaged, whatever the others hold. Splitting it, and telling what's damaged, are only tested.
 - Dismissing the message about damage changes no mine's shoves or best score.
+- The mine that's picked for "Next mine" is never a finished one, and no unfinished one is skipped on the way to it. There's none just when all the other mines are finished.
 - There's a hint just when the mine is unfinished and the last three shoves found no new chamber. It's for a chamber that hasn't been visited, and its ballast and ten notches hold an untried launch that gets there.
 - The page starts a mine over only after the player has said yes. This one rests on Stet's experimental model of a page.
 

@@ -2,7 +2,6 @@ import json
 import test_tabs { BrowserTab, css }
 import ./levels { Level }
 import ./playing { open_game, win }
-import ./progress { Progress }
 
 with test_tabs
 
@@ -68,15 +67,12 @@ test "on any small screen, the map, the notice and every control fit without scr
   // The first mine has the longest advice, and The Old Workings has the longest name.
   tab = open_game()
   expect_fit(tab)
-  var saved = Progress()
-  for level in Level.all {
-    for gem in level.mine().gems { saved.record(level, gem.launch) }
-  }
 
-  tab.store(:local, "progress", json.encode(saved))
-  for level in [Level.old_workings, :mother_lode] {
+  // A win has the Next mine button until every mine is finished, and then it has the ending.
+  for (level, wins) in [(Level.old_workings, 11), (:old_workings, 12), (:mother_lode, 12)] {
+    tab.store(:local, "progress", json.encode(playing.with_wins_in(Level.all[..wins])))
     playing.enter(tab, level)
-    expect tab.count(css(".won")) == 1
+    expect tab.count(css(".won")) == 1 and tab.is_visible("Next mine") == (wins == 11)
     expect_fit(tab)
   }
 }

@@ -3,22 +3,13 @@ import json
 import random
 import test_tabs { BrowserTab, css }
 import ./levels { Level }
-import ./playing { enter, open_game, shove }
+import ./playing { enter, open_game, shove, with_wins_in }
 import ./progress { Progress }
 import ./rules/cart { Launch }
 
 with test_tabs
 
 const ending = "That's all 12 mines. The mountain is yours."
-
-fn with_wins_in(levels: [Level]) -> Progress {
-  var saved = Progress()
-  for level in levels {
-    for gem in level.mine().gems { saved.record(level, gem.launch) }
-  }
-
-  saved
-}
 
 fn open_with(saved: Progress) -> BrowserTab {
   tab = open_game()

@@ -43,9 +43,9 @@ pub var launch = Launch { strength: 24, ballast: :empty }
 pub live mine = @level.mine()
 pub live book = @progress.logbook(@level)
 
-// After the last mine comes the first that was left unfinished.
-pub live next_level: Level? =
-  @level.next() else Level.all.first_where(other => @progress.best(other) is none)
+// This goes by the newest save even during a ride, since another tab may finish a mine meanwhile.
+// It only looks at the other mines, so it gives nothing away.
+pub live next_level = @saved.value.next_unfinished(@level)
 
 // This is the colored range that the dial is set to, if it's on one.
 pub live band = @book.band_at(@launch)

@@ -63,8 +63,6 @@ pub fn Level.mine(self) -> Mine {
 
 pub fn Level.number(self) -> Int { Int(self) + 1 }
 
-pub fn Level.next(self) -> Level? { Level.all.get(Int(self) + 1) }
-
 // One shove for each chamber is always enough, and par allows half as many again for misses.
 pub fn Level.par(self) -> Int { @chambers + @chambers / 2 }
 

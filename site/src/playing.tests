@@ -32,6 +32,15 @@ pub fn open_saved(level: Level, shoves: [Launch]) -> BrowserTab {
   tab
 }
 
+pub fn with_wins_in(levels: [Level]) -> Progress {
+  var saved = Progress()
+  for level in levels {
+    for gem in level.mine().gems { saved.record(level, gem.launch) }
+  }
+
+  saved
+}
+
 // The color that a `Tinted` gives to this child of it.
 pub fn tint_of(tab: BrowserTab, child: Str) -> colors.Color {
   style = tab.attribute(css("g:has(> :is({child}))"), "style") else panic("{child} has no tint")

@@ -121,6 +121,24 @@ pub fn Progress.logbook(self, level: Level) -> Logbook {
 
 pub fn Progress.best(self, level: Level) -> Int? { (try @attempts.get(level.name)).best }
 
+// A mine is finished once it has a best score. After the last mine comes the first.
+pub fn Progress.next_unfinished(self, here: Level) -> Level? {
+  claim (result is none) == every other: Level { other == here or @best(other) is not none }
+  claim if result is some(next) { next != here and @best(next) is none }
+  claim if result is some(next) {
+    every skipped: Level {
+      if 0 < steps_to(skipped, here) < steps_to(next, here) { @best(skipped) is not none }
+    }
+  }
+
+  Level.all.first_where(other => other.number() > here.number() and @best(other) is none)
+    else Level.all.first_where(other => other.number() < here.number() and @best(other) is none)
+}
+
+spec fn steps_to(there: Level, here: Level) -> Int {
+  (Int(there) - Int(here)).floor_mod(Level.all.size)
+}
+
 pub fn Progress.was_damaged(self, level: Level) -> Bool {
   @attempts.get(level.name)?.was_damaged else false
 }
