@@ -42,6 +42,7 @@ Those about mazes hold for any maze, and not just these twelve.
 - A strength is a whole notch from 1 to 60.
 - The range that's recorded for a shove holds every notch that takes the same route with that ballast, and no other. Such notches always form one unbroken range, and no notch is in two.
 - The record that's rebuilt from a save has a range for each saved shove that wasn't a replay, in order, and no others.
+- The notches that are picked for a divider are just those that are known, and whose next notch is known to take another route with that ballast.
 - The run that's picked to stand for a range takes the recorded route.
 - A gem is only ever in a chamber that some strength and ballast reach. Every chamber has exactly one, so every mine can be finished.
 - A maze is refused just when it's empty, has a track that doesn't lead to a later place, or has a chamber that no launch reaches.

@@ -193,3 +193,29 @@ test "in every mine, each sign, heap and chamber is labeled where the rules have
     }
   }
 }
+
+test "in every mine, the marks show just the known ranges of their own ballast" {
+  set_time_limit(5m)
+  (level, skipped) = (Level.all[each(0..Level.all.size)], each(0..3))
+
+  // Every third way is left dark, so some known ranges touch, and some lie beside dark ones.
+  var found = List<Way>()
+  for i, way in all_ways(level.mine().maze) {
+    if i % 3 != skipped { found.push(way) }
+  }
+
+  tab = open_saved(level, found.reversed().map(way => way.launch()))
+  for ballast in Ballast.all {
+    ways = found.filter(way => way.ballast == ballast)
+    expect_dividers(tab, ".strip-{ballast.name}", ways)
+    load(tab, ballast)
+    expect_dividers(tab, ".face", ways)
+  }
+}
+
+fn expect_dividers(tab: BrowserTab, drawing: Str, ways: [Way]) {
+  known = ways.flat_map(way => way.strengths)
+  ends = ways.map(way => way.strongest()).filter(notch => known.has(notch + 1))
+  expect tab.count(css("{drawing} .divider")) == ends.size
+  for notch in ends { expect tab.count(css("{drawing} .divider[data-after='{notch}']")) == 1 }
+}

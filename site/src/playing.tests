@@ -72,6 +72,13 @@ pub fn colored_notches(tab: BrowserTab) -> List<Int> {
   notches(1, 60).filter(notch => tab.count(css(".notch.colored[data-notch='{notch}']")) == 1)
 }
 
+// The notches that a divider follows, on the dial's ".face" or on a strip.
+pub fn dividers_on(tab: BrowserTab, drawing: Str) -> List<Int> {
+  found = notches(1, 60).filter(at => tab.count(css("{drawing} .divider[data-after='{at}']")) == 1)
+  expect found.size == tab.count(css("{drawing} .divider"))
+  found
+}
+
 pub fn bright_ribbon(tab: BrowserTab) -> List<Point> {
   path = tab.attribute(css(".chosen .lane"), "d") else panic("no route is shown")
   path[1..].split('L').list().map(point => read_point(point))

@@ -1,6 +1,6 @@
 // What a player has found out about one mine.
 import ./band { Band, is_exact, route_of }
-import ./cart { Ballast, Launch }
+import ./cart { Ballast, Launch, Strength, notches }
 import ./maze { Maze, visits }
 import ./mine { Gem, Mine }
 
@@ -79,6 +79,20 @@ pub fn Logbook.bands_for(self, ballast: Ballast) -> List<Band> {
   claim every band in result { band.middle_run(@mine.maze).route == band.route }
 
   @bands.filter(band => band.ballast == ballast).sorted_by(band => band.low)
+}
+
+// A divider follows each of these notches, where one known range touches the next.
+pub fn Logbook.dividers(self, ballast: Ballast) -> List<Strength> {
+  claim every strength: Strength {
+    result.has(strength)
+      == (strength < notches
+        and @knows(Launch { strength, ballast })
+        and @knows(Launch { strength: strength + 1, ballast })
+        and route_of(@mine.maze, strength, ballast) != route_of(@mine.maze, strength + 1, ballast))
+  }
+
+  known = @bands.filter(band => band.ballast == ballast)
+  known.filter(band => known.any(next => next.low == band.high + 1)).map(band => band.high)
 }
 
 pub fn Logbook.has_visited(self, at: Int) -> Bool { @bands.any(band => visits(band.route, at)) }

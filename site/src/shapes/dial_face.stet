@@ -28,6 +28,12 @@ pub fn notch_mark(notch: Int) -> Text {
   line_through([center.toward(angle, 100.0), center.toward(angle, 130.0)])
 }
 
+// A line between this notch and the next, which sticks out past both of their ends.
+pub fn divider(after: Int) -> Text {
+  angle = angle_of(F64(after) + 0.5)
+  line_through([center.toward(angle, 94.0), center.toward(angle, 136.0)])
+}
+
 // An arc just outside the notches from `low` to `high`.
 pub fn bracket(low: Int, high: Int) -> Text {
   radius = 138.0

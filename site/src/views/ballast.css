@@ -15,8 +15,10 @@ button:hover { background: #ffffff0d; }
 button[aria-pressed="true"] { border-color: var(--brass); background: #f2b04a1f; }
 small { color: var(--muted-foreground); white-space: nowrap; }
 
-.strip { width: 100%; height: 0.8rem; border-radius: 3px; background: #352b38; }
-.cursor { stroke: #fff; stroke-width: 0.6; filter: drop-shadow(0 0 0.3px #19121b); }
+.strip { width: 100%; height: 0.8rem; overflow: visible; background: #352b38; }
+.divider { stroke: #fff; stroke-width: 0.6; }
+.cut { stroke: #19121b; stroke-width: 0.4; }
+.cursor { fill: #fff; stroke: #19121b; stroke-width: 0.4; paint-order: stroke; }
 
 @container (max-width: 14rem) {
   button { grid-template-columns: 1fr auto; }

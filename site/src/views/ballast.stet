@@ -34,8 +34,16 @@ view Strip(ballast: Ballast) {
         <rect x={band.low} width={band.high - band.low + 1} height="6" fill="currentColor"/>
       </Tinted>
     }
+    // A divider is a thin cut under a white tick, which leaves room for a range of one notch.
+    for notch in game.book.dividers(ballast) {
+      <g class="divider" data-after={notch}>
+        <path class="cut" d="M{notch + 1} 0v6"/>
+        <path d="M{notch + 1} -2.4V1"/>
+      </g>
+    }
+    // This points up from under the strip, so that it can't be taken for a divider.
     if ballast == game.launch.ballast {
-      <path class="cursor" d="M{F64(game.launch.strength) + 0.5} 0v6"/>
+      <path class="cursor" d="M{F64(game.launch.strength) + 0.5} 5l1.6 3.4h-3.2Z"/>
     }
   </svg>
 }

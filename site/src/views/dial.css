@@ -7,6 +7,8 @@
 .notch { stroke-width: 5.8; }
 .untried { stroke: #352b38; }
 .colored { stroke: currentColor; animation: light-up 0.25s backwards; }
+.divider { stroke: #fff; stroke-width: 2; }
+.casing { stroke: #19121b; stroke-width: 4.4; }
 .bracket { fill: none; stroke: currentColor; stroke-width: 3.5; stroke-linecap: round; }
 .needle { fill: #fff6e4; stroke: #19121b; stroke-width: 2; }
 

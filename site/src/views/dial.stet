@@ -99,4 +99,10 @@ view Notches() {
       }
     </Tinted>
   }
+  for notch in game.book.dividers(@ballast) {
+    <g class="divider" data-after={notch}>
+      <path class="casing" d={dial_face.divider(notch)}/>
+      <path d={dial_face.divider(notch)}/>
+    </g>
+  }
 }

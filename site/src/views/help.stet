@@ -30,6 +30,8 @@ pub view Help(on.close) {
       <dd>
         "Each run colors every notch that takes the same route with that ballast. Turn to one to see its route, or replay it for free."
       </dd>
+      <dt>"Dividers"</dt>
+      <dd>"On the dial and the ballasts' strips, a white tick shows where two known ranges touch."</dd>
       <dt>"Stars"</dt>
       <dd>"Finish a mine within par to earn all three."</dd>
     </dl>
