@@ -207,9 +207,14 @@ test "in every mine, the marks show just the known ranges of their own ballast" 
   tab = open_saved(level, found.reversed().map(way => way.launch()))
   for ballast in Ballast.all {
     ways = found.filter(way => way.ballast == ballast)
+    stalls = ways
+      .filter(way => way.route[way.route.size - 1].is_stall)
+      .map(way => (way.weakest(), way.strongest()))
     expect_dividers(tab, ".strip-{ballast.name}", ways)
+    playing.expect_striped_bars(tab, ".strip-{ballast.name}", stalls)
     load(tab, ballast)
     expect_dividers(tab, ".face", ways)
+    playing.expect_striped_dial(tab, stalls)
   }
 }
 

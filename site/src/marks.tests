@@ -12,13 +12,15 @@ fn open_after(level: Level, strengths: [Int]) -> BrowserTab {
   tab
 }
 
-fn expect_marks(tab: BrowserTab, dividers: [Int]) {
+fn expect_marks(tab: BrowserTab, dividers: [Int], stalls: [(Int, Int)]) {
   for drawing in [".face", ".strip-empty"] { expect dividers_on(tab, drawing) == dividers }
+  playing.expect_striped_dial(tab, stalls)
+  playing.expect_striped_bars(tab, ".strip-empty", stalls)
 }
 
 test "nine ranges in The Mother Lode can be told apart" {
   tab = open_after(:mother_lode, [51, 46, 30, 21, 18, 17, 11, 3, 1])
-  expect_marks(tab, [2, 16, 17, 20, 29, 45, 50])
+  expect_marks(tab, [2, 16, 17, 20, 29, 45, 50], [(3, 8)])
 
   load(tab, :sand)
   expect tab.count(css(".face .divider")) == 0 and tab.count(css(".strip-empty .divider")) == 7
@@ -26,16 +28,17 @@ test "nine ranges in The Mother Lode can be told apart" {
 
 test "two stalls in Crooked Seam are told apart, and a new range isn't marked until its ride is over" {
   tab = open_after(:crooked_seam, [5, 12])
-  expect_marks(tab, [9])
+  stalls = [(1, 9), (10, 18)]
+  expect_marks(tab, [9], stalls)
 
   tab.type("Strength", "20")
   tab.click("Shove")
   wait(1s)
   expect tab.is_visible("Skip")
-  expect_marks(tab, [9])
+  expect_marks(tab, [9], stalls)
 
   wait(10s)
-  expect_marks(tab, [9, 18])
+  expect_marks(tab, [9, 18], stalls)
 }
 
 test "a divider is drawn between its two notches" {
@@ -49,5 +52,5 @@ test "a divider is drawn between its two notches" {
 test "the help explains the marks" {
   tab = playing.open_game()
   tab.click("Help")
-  for mark in ["Dividers"] { expect tab.texts(css(".legend dt")).has(mark) }
+  for mark in ["Dividers", "Stripes"] { expect tab.texts(css(".legend dt")).has(mark) }
 }

@@ -79,6 +79,20 @@ pub fn dividers_on(tab: BrowserTab, drawing: Str) -> List<Int> {
   found
 }
 
+// Just these ranges, each from its lowest notch to its highest, are drawn as stalls.
+pub fn expect_striped_dial(tab: BrowserTab, ranges: [(Int, Int)]) {
+  striped = ranges.flat_map(((low, high)) => notches(low, high))
+  expect tab.count(css(".face .striped")) == striped.size
+  for notch in striped { expect tab.count(css(".striped[data-notch='{notch}']")) == 1 }
+}
+
+pub fn expect_striped_bars(tab: BrowserTab, within: Str, ranges: [(Int, Int)]) {
+  expect tab.count(css("{within} .stripes")) == ranges.size
+  for (low, high) in ranges {
+    expect tab.count(css("{within} .stripes[d^='M{low} '][d$='h{high - low + 1}']")) == 1
+  }
+}
+
 pub fn bright_ribbon(tab: BrowserTab) -> List<Point> {
   path = tab.attribute(css(".chosen .lane"), "d") else panic("no route is shown")
   path[1..].split('L').list().map(point => read_point(point))

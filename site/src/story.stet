@@ -10,7 +10,7 @@ pub data Line { place: Text, event: Text }
 pub fn headline(band: Band, mine: Mine) -> Text {
   range = if band.low == band.high { "Notch {band.low}" } else { "Notches {band.low}–{band.high}" }
   var outcomes: List<Text> = jewels_on(band.route, mine).map(jewel => "{jewel.label}")
-  if band.route.any(leg => leg.is_stall) { outcomes.push("a stall") }
+  if band.ends_in_stall() { outcomes.push("a stall") }
   "{range}: {outcomes.join(", then ")}"
 }
 

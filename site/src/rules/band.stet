@@ -8,6 +8,9 @@ pub fn Band.has(self, launch: Launch) -> Bool {
   launch.ballast == @ballast and @low <= launch.strength <= @high
 }
 
+// A stall can only be a route's last leg.
+pub fn Band.ends_in_stall(self) -> Bool { @route.any(leg => leg.is_stall) }
+
 pub spec fn route_of(maze: Maze, strength: Strength, ballast: Ballast) -> [Leg] {
   route_from(maze, 0, Launch { strength, ballast }.cart())
 }

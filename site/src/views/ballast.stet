@@ -2,7 +2,7 @@
 import ../game
 import ../jewels { route_color }
 import ../rules/cart { Ballast, notches }
-import ./paint { Tinted }
+import ./paint { RangeBar, Tinted }
 
 pub view BallastChoice() {
   <div class="ballasts" role="group" aria-label="Ballast">
@@ -30,9 +30,7 @@ view Strip(ballast: Ballast) {
     aria-hidden="true"
   >
     for band in game.book.bands_for(ballast) key band.low {
-      <Tinted tint={route_color(band.route, game.book)}>
-        <rect x={band.low} width={band.high - band.low + 1} height="6" fill="currentColor"/>
-      </Tinted>
+      <Tinted tint={route_color(band.route, game.book)}><RangeBar band={band}/></Tinted>
     }
     // A divider is a thin cut under a white tick, which leaves room for a range of one notch.
     for notch in game.book.dividers(ballast) {

@@ -7,6 +7,7 @@
 .notch { stroke-width: 5.8; }
 .untried { stroke: #352b38; }
 .colored { stroke: currentColor; animation: light-up 0.25s backwards; }
+.striped { stroke-dasharray: 6.5 5.25; }
 .divider { stroke: #fff; stroke-width: 2; }
 .casing { stroke: #19121b; stroke-width: 4.4; }
 .bracket { fill: none; stroke: currentColor; stroke-width: 3.5; stroke-linecap: round; }

@@ -89,6 +89,7 @@ view Notches() {
       for notch in band.low..=band.high {
         <path
           class="notch colored"
+          class.striped={band.ends_in_stall()}
           data-notch={notch}
           style.animation-delay="{(notch - band.low) * 18}ms"
           d={notch_mark(notch)}

@@ -88,3 +88,8 @@ test "an untried notch has the color that the routes' colors are kept away from"
   expect strip_styles.contains("background: {eyesight.untried_hex};")
   expect dial_styles.contains(".colored \{ stroke: currentColor;")
 }
+
+test "a stall's notches are broken into stripes, and no others are" {
+  expect dial_styles.contains(".striped \{ stroke-dasharray:")
+  expect dial_styles.split_text("dasharray").size == 2
+}

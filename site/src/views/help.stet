@@ -32,6 +32,8 @@ pub view Help(on.close) {
       </dd>
       <dt>"Dividers"</dt>
       <dd>"On the dial and the ballasts' strips, a white tick shows where two known ranges touch."</dd>
+      <dt>"Stripes"</dt>
+      <dd>"A striped range ends in a stall, and a solid one in a chamber. Dark notches are untried."</dd>
       <dt>"Stars"</dt>
       <dd>"Finish a mine within par to earn all three."</dd>
     </dl>

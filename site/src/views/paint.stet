@@ -1,9 +1,25 @@
 // Small drawings that the map and the controls share.
 import ../jewels { Color }
+import ../rules/band { Band }
 
 // Whatever is inside can use this color as `currentColor`.
 pub view Tinted(tint: Color, children: view(), ...g) {
   <g style.color="hsl({tint.hue} {tint.saturation}% {tint.lightness}%)" ...>children()</g>
+}
+
+// A range laid out flat in the current color, 6 high and with a unit for each notch. A stall has
+// three stripes, as its notches do on the dial.
+pub view RangeBar(band: Band) {
+  width = band.high - band.low + 1
+  <rect x={band.low} width={width} height="6" fill="currentColor"/>
+  if band.ends_in_stall() {
+    <path
+      class="stripes"
+      stroke="#19121b"
+      stroke-width="1.1"
+      d="M{band.low} 1.8h{width}M{band.low} 4.2h{width}"
+    />
+  }
 }
 
 // This is drawn round the origin, in the current color.

@@ -40,7 +40,7 @@ view Ribbon(band: Band, maze: Maze, chosen: Launch?) {
       stroke-width={max(6.0, lane_width * F64(band.high - band.low + 1))}
     />
     if @is_chosen { <path class="thread" d={line_through(@points)}/> }
-    if band.route.any(leg => leg.is_stall) and @points.last() is some(end) {
+    if band.ends_in_stall() and @points.last() is some(end) {
       <path class="stall" d="M{end.svg()}m-8-8l16 16m0-16l-16 16"/>
     }
   </g>
