@@ -2,7 +2,7 @@
 
 A puzzle in twelve mines. You give a cart one shove, and its speed alone decides every fork and gap. The goal is to visit every chamber.
 
-Turn the dial to a strength, pick a ballast, and press **Shove**. After the run, the dial is colored with every notch that would have gone the same way. Turn to a colored notch to see its route on the map, with the cart's speed at each sign, and use that to aim the next shove. From the fourth mine on, no one ballast reaches every chamber. The keys are ← and → for the dial, 1 to 3 for the ballast, and S to shove.
+Turn the dial to a strength, pick a ballast, and press **Shove**. After the run, the dial is colored with every notch that would have gone the same way. Turn to a colored notch, or choose its range from the list, to see its route on the map, with the cart's speed at each sign, and use that to aim the next shove. From the fourth mine on, no one ballast reaches every chamber. The keys are ← and → for the dial, 1 to 3 for the ballast, and S to shove.
 
     stet run --watch    # serves the page, and prints its address
     stet test           # some of the tests need Chromium
@@ -16,7 +16,7 @@ It's written in Stet, whose pages are experimental. This one has only been tried
 **Damage costs only the mine that it's in.**
 
 - A mine's saved entry is damaged if it can't be read, has a shove that isn't a real launch, or has a best score that isn't a whole number of 1 or more. That mine starts afresh, with no best score. Every other mine keeps its shoves and best score.
-- If the save can't be read at all, every mine starts afresh.
+- If the save can't be read at all, every mine starts afresh. That includes any text that isn't JSON, wherever the slip is. A mine with two entries counts as damaged.
 - A message names the damaged mines, or says that it was all of them. It stays until it's dismissed, through shoves and reloads, and then doesn't return for the same damage. The game can be played while it shows.
 - The old text is kept in the browser, under `progress.unread`.
 - A best score of 1 or more is believed, even if it was edited by hand.
@@ -74,13 +74,13 @@ Each of these would be a panic, and the tests show that none happens in the twel
 
 ### Only tested
 
-- All that's drawn and written. For every notch of every ballast in every mine, drawing.tests compares the dial, the strip, the ribbon, the speed tags and the headline with a real run. It also reads back each range's color, and each mine's signs and arrows. It reads the markup, and not pixels. The cart's animation is checked against its route for every launch in every mine.
+- All that's drawn and written. For every notch of every ballast in every mine, drawing.tests compares the dial, the strip, the ribbon, the speed tags and the headline with a real run. It also reads back each range's color, dividers, stripes and row in the list, and each mine's signs and arrows. It reads the markup, and not pixels. The cart's animation is checked against its route for every launch in every mine.
 - The bright ribbon jumps and stalls just where the chosen notch's cart does. A faint one has the shape of its range's middle notch.
-- A route has the hue of the chamber that it ends in, or is a warm or a cool gray if it stalls, and keeps its color as others are found. In each mine, different routes' colors are at least 0.08 apart in Oklab, about four times the least that can be noticed, and at least 0.25 from an untried notch. That's for full color vision, and ribbons that aren't chosen are fainter.
+- A route has the hue of the chamber that it ends in, or is a warm or a cool gray if it stalls, and keeps its color as others are found. In each mine, different routes' colors are at least 0.08 apart in Oklab, about four times the least that can be noticed, and at least 0.25 from an untried notch. That's for full color vision, and ribbons that aren't chosen are fainter. No color-blind player has tried the marks.
 - Doing what a hint's words say finds the jewel that they name, in every mine.
 - Each mine's layout, routes and par are still the ones in surveys.txt.
 - Par is one and a half shoves for each chamber, rounded down. It earns three stars, up to one more shove for each chamber earns two, and any finish earns one.
-- The map, the notice and every control fit without scrolling on fifteen phone and tablet screens, from 320 by 568 up. The report may run on below them.
+- The map, the notice and every control fit without scrolling on fifteen phone and tablet screens, from 320 by 568 up. The report and the list may run on below them, and the list stays put as its rows are chosen.
 - A phone's view moves in for a ride, and any view that's zoomed in keeps the cart in sight, in a tall frame or a wide one.
 - Changing the controls or the mine during a ride skips to its end.
 - Progress is saved in the browser, and shared between its tabs. A shove is saved as soon as it's made, so it counts even if the page is reloaded or closed during its ride. The tab that it's made in shows the result only when the ride is over.
@@ -102,4 +102,4 @@ It's all in site/src.
 
 A change to digging/ or to the physics can dig different mines, which would then lie under players' saved shoves and best scores. surveys.tests fails if that happens, and says what to do. The page tests know the first mine's answers, which are listed in playing.tests.
 
-The page uses Stet's look, icons, dialogs, tooltips and shortcuts, and extra/zoomable for the map. It leaves out widgets/toasts, since a hint, a win or the message about damage should stay in view and not cover the controls or the list of mines, and widgets/tabs, since twelve mines with their sketches don't fit in a row.
+The page uses Stet's look, icons, dialogs, tooltips and shortcuts, and extra/zoomable for the map. It leaves out widgets/toasts, since a hint, a win or the message about damage should stay in view and not cover the controls or the list of mines, widgets/tabs, since twelve mines with their sketches don't fit in a row, and extra/data_table, since the list of ranges is one column of buttons in a fixed order.

@@ -2,6 +2,7 @@ import json
 import test_tabs { BrowserTab, css }
 import ./levels { Level }
 import ./playing { open_game, win }
+import ./rules/cart { all_launches }
 
 with test_tabs
 
@@ -49,12 +50,13 @@ const screens: List<(Int, Int)> = [
   (768, 950), (500, 480), (568, 320), (667, 331), (740, 300), (844, 340), (1024, 690),
 ]
 
+// The list of ranges may run on below the screen.
 fn expect_fit(tab: BrowserTab) {
   for (width, height) in screens {
     tab.resize(width, height)
     expect not tab.overflows_horizontally(css("html"))
     expect tab.bounding_box(css(".viewport")).height >= 140.0
-    for box in tab.bounding_boxes(css("button, .face, .tally, .notice > *")) {
+    for box in tab.bounding_boxes(css("button:not(.ranges *), .face, .tally, .notice > *")) {
       expect 0.0 <= box.x and box.x + box.width <= F64(width)
       expect 0.0 <= box.y and box.y + box.height <= F64(height)
     }
@@ -74,6 +76,21 @@ test "on any small screen, the map, the notice and every control fit without scr
     playing.enter(tab, level)
     expect tab.count(css(".won")) == 1 and tab.is_visible("Next mine") == (wins == 11)
     expect_fit(tab)
+  }
+}
+
+test "on any small screen, the longest list takes no room from the map, and its end can be reached" {
+  set_time_limit(2m)
+  tab = playing.open_saved(:bat_hollow, all_launches().filter(launch => launch.ballast == :sand))
+  for (width, height) in screens {
+    tab.resize(width, height)
+    playing.load(tab, :empty)
+    without_list = tab.bounding_box(css(".viewport"))
+    playing.load(tab, :sand)
+    expect tab.bounding_box(css(".viewport")).height == without_list.height
+    tab.click("Notches 46–60: Amber")
+    expect tab.value("Strength") == "46" and not tab.overflows_horizontally(css("html, .panel"))
+    tab.click("Weaker")
   }
 }
 

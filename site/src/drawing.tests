@@ -71,7 +71,9 @@ fn expect_hidden(tab: BrowserTab, way: Way) {
   for strength in [way.weakest(), way.strongest()] {
     tab.type("Strength", "{strength}")
     expect tab.count(css(".untried[data-notch='{strength}']")) == 1
-    expect tab.count(css(".chosen, .bracket, .speed-tag, .report li")) == 0
+    expect tab.count(
+      css(".chosen, .bracket, .speed-tag, .report li, .ranges [aria-current='true']")
+    ) == 0
   }
 }
 
@@ -134,19 +136,24 @@ fn expect_speeds(tab: BrowserTab, run: Run, maze: Maze) {
 }
 
 fn expect_headline(tab: BrowserTab, way: Way, mine: Mine) {
-  range = if way.strengths.size == 1 {
-    "Notch {way.weakest()}"
+  expect tab.texts(css(".headline")) == [way.words(mine)]
+  expect playing.marked_rows(tab) == [way.words(mine)]
+}
+
+fn Way.words(self, mine: Mine) -> Text {
+  range = if @strengths.size == 1 {
+    "Notch {@weakest()}"
   } else {
-    "Notches {way.weakest()}–{way.strongest()}"
+    "Notches {@weakest()}–{@strongest()}"
   }
 
-  events = way.route.filter_map(leg => if leg.is_stall {
+  events = @route.filter_map(leg => if leg.is_stall {
     some("a stall")
   } else {
     jewel_in(leg.to, mine)?.label
   })
 
-  expect tab.texts(css(".headline")) == ["{range}: {events.join(", then ")}"]
+  "{range}: {events.join(", then ")}"
 }
 
 // A channel that falls halfway, as Turquoise's red does at 25.5, may be rounded either way.
@@ -155,7 +162,7 @@ fn rounds_alike(one: colors.Color, other: colors.Color) -> Bool {
   channels.all(((a, b)) => (Int(a) - Int(b)).abs() <= 1)
 }
 
-test "in every mine, a route's notches, strip and ribbon all have the route's color" {
+test "in every mine, a route's notches, strip, row and ribbon all have the route's color" {
   set_time_limit(5m)
   level = Level.all[each(0..Level.all.size)]
   ways = all_ways(level.mine().maze)
@@ -165,7 +172,8 @@ test "in every mine, a route's notches, strip and ribbon all have the route's co
   for way in ways {
     if way.weakest() == 1 { load(tab, way.ballast) }
     tab.type("Strength", "{way.weakest()}")
-    for drawn in ["[data-notch='{way.weakest()}']", ".chosen", way.on_strip()] {
+    in_row = ".ranges [aria-current='true'] rect"
+    for drawn in ["[data-notch='{way.weakest()}']", ".chosen", way.on_strip(), in_row] {
       expect rounds_alike(playing.tint_of(tab, drawn), on_screen(route_color(way.route, book)))
     }
   }
@@ -194,13 +202,14 @@ test "in every mine, each sign, heap and chamber is labeled where the rules have
   }
 }
 
-test "in every mine, the marks show just the known ranges of their own ballast" {
+test "in every mine, the marks and the list show just the known ranges of their own ballast" {
   set_time_limit(5m)
   (level, skipped) = (Level.all[each(0..Level.all.size)], each(0..3))
+  mine = level.mine()
 
   // Every third way is left dark, so some known ranges touch, and some lie beside dark ones.
   var found = List<Way>()
-  for i, way in all_ways(level.mine().maze) {
+  for i, way in all_ways(mine.maze) {
     if i % 3 != skipped { found.push(way) }
   }
 
@@ -215,6 +224,8 @@ test "in every mine, the marks show just the known ranges of their own ballast" 
     load(tab, ballast)
     expect_dividers(tab, ".face", ways)
     playing.expect_striped_dial(tab, stalls)
+    playing.expect_striped_bars(tab, ".ranges", stalls)
+    expect playing.rows(tab) == ways.map(way => way.words(mine))
   }
 }
 
@@ -222,5 +233,7 @@ fn expect_dividers(tab: BrowserTab, drawing: Str, ways: [Way]) {
   known = ways.flat_map(way => way.strengths)
   ends = ways.map(way => way.strongest()).filter(notch => known.has(notch + 1))
   expect tab.count(css("{drawing} .divider")) == ends.size
-  for notch in ends { expect tab.count(css("{drawing} .divider[data-after='{notch}']")) == 1 }
+  for notch in ends {
+    expect tab.count(css("{drawing} .divider[data-after='{notch}']")) == 1
+  }
 }

@@ -1,7 +1,8 @@
-// The marks by which the dial can be read without color.
+// The marks and the list by which the dial can be read without color.
 import test_tabs { BrowserTab, css, wait }
 import ./levels { Level }
-import ./playing { dividers_on, load, shove }
+import ./playing { dividers_on, load, marked_rows, rows, shove }
+import ./rules/cart { all_launches }
 
 with test_tabs
 
@@ -21,24 +22,80 @@ fn expect_marks(tab: BrowserTab, dividers: [Int], stalls: [(Int, Int)]) {
 test "nine ranges in The Mother Lode can be told apart" {
   tab = open_after(:mother_lode, [51, 46, 30, 21, 18, 17, 11, 3, 1])
   expect_marks(tab, [2, 16, 17, 20, 29, 45, 50], [(3, 8)])
+  expect rows(tab) == [
+    "Notches 1–2: Ruby",
+    "Notches 3–8: a stall",
+    "Notches 11–16: Amethyst",
+    "Notch 17: Topaz",
+    "Notches 18–20: Peridot",
+    "Notches 21–29: Topaz",
+    "Notches 30–45: Peridot",
+    "Notches 46–50: Emerald",
+    "Notches 51–52: Amber",
+  ]
+
+  tab.click("Notches 30–45: Peridot")
+  expect tab.value("Strength") == "30" and tab.is_visible("Replay") and tab.is_visible("9 shoves")
+  expect marked_rows(tab) == ["Notches 30–45: Peridot"]
 
   load(tab, :sand)
+  expect tab.count(css(".ranges")) == 0
   expect tab.count(css(".face .divider")) == 0 and tab.count(css(".strip-empty .divider")) == 7
 }
 
 test "two stalls in Crooked Seam are told apart, and a new range isn't marked until its ride is over" {
   tab = open_after(:crooked_seam, [5, 12])
   stalls = [(1, 9), (10, 18)]
+  two_rows: List<Text> = ["Notches 1–9: a stall", "Notches 10–18: Ruby, then a stall"]
   expect_marks(tab, [9], stalls)
+  expect rows(tab) == two_rows
 
   tab.type("Strength", "20")
   tab.click("Shove")
-  wait(1s)
-  expect tab.is_visible("Skip")
-  expect_marks(tab, [9], stalls)
+  for _ in 0..3 {
+    wait(1s)
+    expect tab.is_visible("Skip") and rows(tab) == two_rows and marked_rows(tab).is_empty()
+    expect_marks(tab, [9], stalls)
+  }
 
   wait(10s)
   expect_marks(tab, [9, 18], stalls)
+  expect rows(tab) == two_rows + ["Notches 19–23: Emerald"]
+  expect marked_rows(tab) == ["Notches 19–23: Emerald"]
+}
+
+test "a first shove's stall isn't striped or listed until its ride is over" {
+  tab = open_after(:first_shift, [])
+  tab.type("Strength", "19")
+  tab.click("Shove")
+  wait(1s)
+  expect tab.is_visible("Skip") and tab.count(css(".ranges, .striped, .stripes")) == 0
+  wait(10s)
+  expect_marks(tab, [], [(19, 19)])
+  expect rows(tab) == ["Notch 19: a stall"]
+}
+
+test "a row can be chosen by the keyboard, and keeps the focus" {
+  tab = open_after(:first_shift, [24, 10])
+  tab.focus("Replay")
+  for key in ["tab", "tab", each("enter", "space")] { tab.press(key) }
+  expect tab.value("Strength") == "20" and tab.is_focused("Notches 20–28: Emerald")
+  expect tab.is_visible("2 shoves") and tab.is_visible("Replay")
+
+  tab.press("left")
+  expect tab.value("Strength") == "19" and marked_rows(tab).is_empty()
+}
+
+test "the rows stay where they are as each is chosen" {
+  set_time_limit(2m)
+  tab = playing.open_saved(:needles_eye, all_launches())
+  (width, height) = each((1280, 1100), (320, 1300))
+  tab.resize(width, height)
+  top = tab.bounding_box(css(".ranges")).y
+  for row in rows(tab) {
+    tab.click(row)
+    expect tab.bounding_box(css(".ranges")).y == top
+  }
 }
 
 test "a divider is drawn between its two notches" {
@@ -52,5 +109,7 @@ test "a divider is drawn between its two notches" {
 test "the help explains the marks" {
   tab = playing.open_game()
   tab.click("Help")
-  for mark in ["Dividers", "Stripes"] { expect tab.texts(css(".legend dt")).has(mark) }
+  for mark in ["Dividers", "Stripes", "Known ranges"] {
+    expect tab.texts(css(".legend dt")).has(mark)
+  }
 }

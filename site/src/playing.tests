@@ -93,6 +93,15 @@ pub fn expect_striped_bars(tab: BrowserTab, within: Str, ranges: [(Int, Int)]) {
   }
 }
 
+pub fn rows(tab: BrowserTab) -> List<Text> { tab.texts(css(".ranges button")) }
+
+// A row is marked both for a screen reader and by an arrow.
+pub fn marked_rows(tab: BrowserTab) -> List<Text> {
+  marked = tab.texts(css(".ranges [aria-current='true']"))
+  expect tab.texts(css(".ranges button:has(> svg:not(.swatch))")) == marked
+  marked
+}
+
 pub fn bright_ribbon(tab: BrowserTab) -> List<Point> {
   path = tab.attribute(css(".chosen .lane"), "d") else panic("no route is shown")
   path[1..].split('L').list().map(point => read_point(point))

@@ -34,6 +34,10 @@ pub view Help(on.close) {
       <dd>"On the dial and the ballasts' strips, a white tick shows where two known ranges touch."</dd>
       <dt>"Stripes"</dt>
       <dd>"A striped range ends in a stall, and a solid one in a chamber. Dark notches are untried."</dd>
+      <dt>"Known ranges"</dt>
+      <dd>
+        "The list has this ballast's ranges in words, with an arrow at the one that the dial is on. Choose a row to turn the dial there, for free."
+      </dd>
       <dt>"Stars"</dt>
       <dd>"Finish a mine within par to earn all three."</dd>
     </dl>

@@ -10,6 +10,6 @@
 @media (max-width: 66rem) and (orientation: portrait) {
   .panel { overflow-y: visible; border-top: 1px solid var(--border); border-left: 0; }
 
-  /* The report runs on below the screen, and takes no room from the map. */
-  .panel :global(.report) { height: 0; }
+  /* The report and the list run on below the screen, and take no room from the map. */
+  .findings { height: 0; }
 }

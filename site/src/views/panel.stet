@@ -2,6 +2,7 @@
 import ../game
 import ./ballast { BallastChoice }
 import ./dial { Dial }
+import ./range_list { RangeList }
 import ./report { Report }
 
 pub view Panel() {
@@ -15,6 +16,6 @@ pub view Panel() {
     >
       if game.ride is not none { "Skip" } else if game.band is none { "Shove" } else { "Replay" }
     </button>
-    <Report/>
+    <div class="findings"><Report/><RangeList/></div>
   </section>
 }
