@@ -51,9 +51,9 @@ Those about mazes hold for any maze, and not just these twelve.
 - Every run ends, and only in a stall or at the end of a line.
 - A mine is complete just when the recorded routes visit all of its chambers.
 - The score counts shoves up to the one that completed the mine. Stalls count, but replays and shoves after the finish don't.
-- A best score is never lost and never gets worse. A new shove changes it only in a mine that's then complete, and leaves it the lower of itself and that mine's score.
+- No move in the game loses a best score or makes it worse. A new shove changes it only in a mine that's then complete, and leaves it the lower of itself and that mine's score.
 - A replay changes nothing in the save. Any other shove is added to its own mine's. Starting over wipes that mine's shoves and keeps its best score. Neither touches another mine.
-- A save is never loaded with a best score under 1. Once a damaged save has been split into its entries, each mine gets just the shoves and best score in its own entry, or none if that one is damaged, whatever the others hold. Splitting it, and telling what's damaged, are only tested.
+- Neither way of reading a save gives a best score under 1. Once a damaged save has been split into its entries, each mine gets just the shoves and best score in its own entry, or none if that one is damaged, whatever the others hold. Splitting it, and telling what's damaged, are only tested.
 - Dismissing the message about damage changes no mine's shoves or best score.
 - The mine that's picked for "Next mine" is never a finished one, and no unfinished one is skipped on the way to it. There's none just when all the other mines are finished.
 - There's a hint just when the mine is unfinished and the last three shoves found no new chamber. It's for a chamber that hasn't been visited, and its ballast and ten notches hold an untried launch that gets there.

@@ -121,6 +121,8 @@ proof fn never_overtakes(slow: Cart, fast: Cart, from: Place, to: Place) {
   }
 
   (length, descent) = (to.x - from.x, to.y - from.y)
+
+  // The faster cart coasts at least as far as the slower, and arrives no slower.
   coasting_keeps_order(slow, fast, length, descent)
   :ore(ore, _) = to.feature else return
   coasted_slow = slow.coast(length, descent) else return

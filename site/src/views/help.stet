@@ -31,9 +31,13 @@ pub view Help(on.close) {
         "Each run colors every notch that takes the same route with that ballast. Turn to one to see its route, or replay it for free."
       </dd>
       <dt>"Dividers"</dt>
-      <dd>"On the dial and the ballasts' strips, a white tick shows where two known ranges touch."</dd>
+      <dd>
+        "On the dial and the ballasts' strips, a white tick shows where two known ranges touch."
+      </dd>
       <dt>"Stripes"</dt>
-      <dd>"A striped range ends in a stall, and a solid one in a chamber. Dark notches are untried."</dd>
+      <dd>
+        "A striped range ends in a stall, and a solid one in a chamber. Dark notches are untried."
+      </dd>
       <dt>"Known ranges"</dt>
       <dd>
         "The list has this ballast's ranges in words, with an arrow at the one that the dial is on. Choose a row to turn the dial there, for free."

@@ -11,6 +11,7 @@ pub view Tinted(tint: Color, children: view(), ...g) {
 // three stripes, as its notches do on the dial.
 pub view RangeBar(band: Band) {
   width = band.high - band.low + 1
+
   <rect x={band.low} width={width} height="6" fill="currentColor"/>
   if band.ends_in_stall() {
     <path

@@ -4,10 +4,10 @@ import ../story
 
 pub view Report() {
   // There's room for the longest known route, so the list below stays put as its rows are chosen.
-  live most_lines = game.book
-    .bands_for(game.launch.ballast)
-    .map(band => story.lines(band.middle_run(game.mine.maze), game.mine).size)
-    .max() else 0
+  live most_lines = game.book.bands_for(game.launch.ballast)
+      .map(band => story.lines(band.middle_run(game.mine.maze), game.mine).size)
+      .max()
+    else 0
 
   <div class="report" style.--lines={@most_lines}>
     <p class="headline" role="status">
