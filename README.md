@@ -1,6 +1,6 @@
 # The Cart Chooses
 
-A puzzle in twelve mines. You give a cart one shove, and its speed alone decides every fork and gap. The goal is to visit every chamber.
+A puzzle in twelve mines, and some thirty thousand wild ones. You give a cart one shove, and its speed alone decides every fork and gap. The goal is to visit every chamber.
 
 Turn the dial to a strength, pick a ballast, and press **Shove**. After the run, the dial is colored with every notch that would have gone the same way. Turn to a colored notch, or choose its range from the list, to see its route on the map, with the cart's speed at each sign, and use that to aim the next shove. From the fourth mine on, no one ballast reaches every chamber. The keys are ← and → for the dial, 1 to 3 for the ballast, and S to shove.
 
@@ -11,26 +11,56 @@ Turn the dial to a strength, pick a ballast, and press **Shove**. After the run,
 
 It's written in Stet, whose pages are experimental. This one has only been tried in Chromium.
 
+## Wild mines
+
+**A wild mine's code, such as M-42, is its name:** a size, then a number from 1 to 9999. S has 5 chambers, M has 7 and L has 9. A code digs the same mine on every device and in later versions, within a second, and that mine is fair:
+
+- Each chamber is reached by at least three notches of one ballast, and no one ballast reaches every chamber.
+- There's a gap and a heap of ore, and some launch rides every track.
+- At most 60 of the 180 launches stall.
+- Every route has its own color.
+
+**The list of mines has four ways in.**
+
+- "Today's mine" is M-1 on 1 January 2027, and one higher each day by the player's own calendar, going round both ways between 9999 and 1. Midnight changes what's offered, and never the mine being played.
+- "New mine" picks at random among a size's codes with no saved progress, or among all if there are none. A mine that was started over still has progress, and one that damage has wiped has none.
+- The field takes a code. Case, leading zeros and spaces, wherever they are, don't matter, and the hyphen is optional. Anything else is refused, with an example.
+- The ten wild mines last shoved in are listed, newest first. Replays don't count, and starting over doesn't move a mine.
+
+**A wild mine's address ends in `?mine=M-42`,** and the twelve's has no code.
+
+- An address with a code opens that mine, whatever other tabs have entered. That counts as entering it, even on a reload.
+- With no code, the mine last entered in any tab opens, wild or not. So it does with a bad or empty code, along with a message that can be dismissed.
+- Changing mines adds no step to the browser's history.
+
+**It plays as the twelve do,** with par, stars, hints, marks, replays, starting over and a best score. Its progress is saved whether it's listed or not. Once it's complete it offers "Another mine", a new one of the same size. "Next mine" and the ending count only the twelve, and the ending offers today's mine.
+
+**It also keeps a first score:** all shoves up to its first finish, including any that starting over wiped. Replays are free, but a launch that's made again after starting over isn't a replay. The first score shows beside the best when they differ, in the list and under the map.
+
+**"Share" copies the mine's link,** and says so. If the browser won't copy, the text is shown instead. It gives away no launch, and no ride's result before the ride is over. Once there's a first score, this line comes before the link, with that score's stars:
+
+    The Cart Chooses M-42: 9 shoves, par 10 ★★★
+
 ## Saves, the ending and the dial's marks
 
 **Damage costs only the mine that it's in.**
 
-- A mine's saved entry is damaged if it can't be read, has a shove that isn't a real launch, or has a best score that isn't a whole number of 1 or more. That mine starts afresh, with no best score. Every other mine keeps its shoves and best score.
+- A mine's saved entry is damaged if it can't be read, has a shove that isn't a real launch, or has a best or first score that isn't a whole number of 1 or more. So it is if its count of wiped shoves is impossible. That mine starts afresh, with no best score. Every other mine keeps its shoves and best score.
 - If the save can't be read at all, every mine starts afresh. That includes any text that isn't JSON, wherever the slip is. A mine with two entries counts as damaged.
-- A message names the damaged mines, or says that it was all of them. It stays until it's dismissed, through shoves and reloads, and then doesn't return for the same damage. The game can be played while it shows.
+- A message names the damaged mines, and wild ones by code. It says that it was all of them only if no mine was spared. It stays until it's dismissed, through shoves and reloads, and then doesn't return for the same damage. The game can be played while it shows.
 - The old text is kept in the browser, under `progress.unread`.
 - A best score of 1 or more is believed, even if it was edited by hand.
 
 **A mine is finished once it has a best score,** even if it was started over since.
 
-- "Next mine" goes to the first unfinished mine after this one, going round from the twelfth to the first. When there's none, any complete mine shows the ending in place of the button. It never leads back to the same mine, even if a save that was edited by hand has that one complete with no best score.
-- A reloaded tab opens the mine that was last entered in any tab.
+- "Next mine" goes to the first unfinished mine after this one, going round from the twelfth to the first. When there's none, any of the twelve that's complete shows the ending in place of the button. It never leads back to the same mine, even if a save that was edited by hand has that one complete with no best score.
 
 **The dial can be read without color.**
 
 - Wherever two known ranges touch, on the dial and on each ballast's strip, there's a divider.
 - A range that ends in a stall is striped, even if it passes a chamber first.
 - The panel lists the chosen ballast's known ranges in notch order, in the headline's words, and marks the one that the dial is on. Choosing a row turns the dial to its lowest notch, and costs no shove. With no known range there's no list.
+- At 1280 by 800, the whole dial stays in view while the list is scrolled.
 - None of these shows a ride's result before the ride is over, or anything about an untried notch.
 
 ## The rules that it keeps
