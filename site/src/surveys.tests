@@ -19,14 +19,18 @@ const recorded: Str = embed "surveys.txt"
 
 fn survey(level: Level) -> List<Text> {
   book = Logbook(level.mine(), shoves: all_launches())
-  layout = codec.hex(sha256.sha256(book.mine.maze.places.map(describe_place).join("\n"))[..8])
-  var lines: List<Text> = ["{level.name}: layout {layout}, par {level.par()}"]
-  for ballast in Ballast.all {
-    ranges = book.bands_for(ballast).map(band => describe_band(band, book.mine))
-    lines.push("{ballast.name}: {ranges.join(", ")}")
-  }
+  ["{level.name}: layout {layout(book)}, par {level.par()}"] + routes(book)
+}
 
-  lines
+pub fn layout(book: Logbook) -> Text {
+  codec.hex(sha256.sha256(book.mine.maze.places.map(describe_place).join("\n"))[..8])
+}
+
+pub fn routes(book: Logbook) -> List<Text> {
+  Ballast.all.map(ballast => {
+    ranges = book.bands_for(ballast).map(band => describe_band(band, book.mine))
+    "{ballast.name}: {ranges.join(", ")}"
+  })
 }
 
 fn describe_place(place: Place) -> Text {

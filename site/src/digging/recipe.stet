@@ -14,4 +14,13 @@ pub data Recipe {
   needs_ballast: Bool = false,
   // Some forks send their fast carts down, and not up.
   has_low_forks: Bool = false,
+  // A mine that nobody will look over before it's played needs these.
+  limits: Limits? = none,
+}
+
+pub data Limits {
+  stalling_launches: Int,
+  stalling_routes: Int,
+  // At most this many ways lead from the spring to any one dead end.
+  ways_in: Int,
 }

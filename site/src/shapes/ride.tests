@@ -1,9 +1,16 @@
+import ../code { Code, MineSize }
 import ../levels { Level }
 import ../rules/cart { all_launches }
+import ../wild { dig_wild }
+
+fn mazes() -> List<Maze> {
+  wild =
+    MineSize.all.flat_map(size => List.filled_by(20, i => dig_wild(Code { size, number: i + 1 })))
+  (Level.all.map(level => level.mine()) + wild).map(mine => mine.maze)
+}
 
 test "every ride passes through its route's places, at the speeds that the rules used" {
-  for level in Level.all {
-    maze = level.mine().maze
+  for maze in mazes() {
     for launch in all_launches() {
       ride = Ride(maze.run(launch), maze)
       for i, leg in ride.run.route {
@@ -18,8 +25,7 @@ test "every ride passes through its route's places, at the speeds that the rules
 }
 
 test "every ride moves smoothly, and ends in its chamber or stalled short of the next place" {
-  for level in Level.all {
-    maze = level.mine().maze
+  for maze in mazes() {
     for launch in all_launches() {
       ride = Ride(maze.run(launch), maze)
       for i in 1..ride.poses.size {
