@@ -1,8 +1,8 @@
 import widgets/dialog
 import widgets/tooltips
 import ./keys
-import ./views/damage_message { DamageMessage }
 import ./views/map { MineMap }
+import ./views/messages { Messages }
 import ./views/panel { Panel }
 import ./views/score { Notice }
 import ./views/top_bar { TopBar }
@@ -17,7 +17,7 @@ view Page() {
     <TopBar/>
     <main>
       <div class="stage">
-        <div class="viewport"><MineMap key={game.level.name}/><DamageMessage/></div>
+        <div class="viewport"><MineMap key={game.here.name()}/><Messages/></div>
         <Notice/>
       </div>
       <Panel/>

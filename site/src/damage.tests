@@ -200,7 +200,7 @@ test "damage of any kind costs just the mines that it's in, through shoves and r
     }
 
     if level == played { shoves.push(Launch { strength: 24, ballast: :empty }) }
-    expect kept.logbook(level).bands == Logbook(level.mine(), shoves: shoves).bands
+    expect kept.logbook(:level(level)).bands == Logbook(level.mine(), shoves: shoves).bands
   }
 }
 

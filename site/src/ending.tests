@@ -19,7 +19,7 @@ fn open_with(saved: Progress) -> BrowserTab {
 
 test "Next mine skips finished mines, even one that was started over" {
   var saved = with_wins_in([:long_drop, :pay_dirt])
-  saved.start_over(:pay_dirt)
+  saved.start_over(:level(:pay_dirt))
   tab = open_with(saved)
   for strength in [10, 24, 50] { shove(tab, strength) }
   tab.click("Next mine")
@@ -53,11 +53,11 @@ test "whichever mines are finished, Next mine leads to the nearest one ahead tha
     // An unfinished mine may have shoves, and a finished one may have none.
     var saved = with_wins_in(Level.all.filter(level => not unfinished.has(level)))
     for level in unfinished {
-      saved.record(level, Launch { strength: 24, ballast: :empty })
+      saved.record(:level(level), Launch { strength: 24, ballast: :empty })
     }
 
     for level in ahead {
-      if rng.below(2) == 0 { saved.start_over(level) }
+      if rng.below(2) == 0 { saved.start_over(:level(level)) }
     }
 
     tab.store(:local, "progress", json.encode(saved))

@@ -1,6 +1,8 @@
 // The state of the game, and everything that a player can do to it.
 import storage
+import ./address
 import ./levels { Level }
+import ./mine_id { MineId }
 import ./progress { Progress }
 import ./rules/cart { Ballast, Launch, notches }
 import ./rules/maze { Route, Run, visits }
@@ -23,11 +25,11 @@ fn change_save(change: pure fn(edit Progress)) {
 }
 
 // These are the mines that damage has wiped, until the player dismisses the message about them.
-pub live damaged_levels = Level.all.filter(level => @saved.value.was_damaged(level))
+pub live damaged_levels = Level.all.filter(level => @saved.value.was_damaged(:level(level)))
 
 pub fn dismiss_damage() {
   told = @damaged_levels
-  change_save(it => for level in told { it.dismiss_damage(level) })
+  change_save(it => for level in told { it.dismiss_damage(:level(level)) })
 }
 
 // A shove is saved as soon as it's made. Until its ride is over, the page goes on showing the
@@ -36,16 +38,24 @@ var before_ride = Progress()
 pub live progress = if @ride is none { @saved.value } else { @before_ride }
 
 // Tabs share their progress, but each stays in its own mine.
-live last_level = storage.slot("level", "")
-pub var level = Level.from_name(@last_level.value) else Level.first_shift
+live last_entered = storage.slot("level", "")
+
+pub var here = address.linked.map(code => MineId.wild(code))
+  else MineId.from_name(@last_entered.value)
+  else MineId.level(:first_shift)
+
 pub var launch = Launch { strength: 24, ballast: :empty }
 
-pub live mine = @level.mine()
-pub live book = @progress.logbook(@level)
+pub live mine = @here.mine()
+pub live book = @progress.logbook(@here)
 
 // This goes by the newest save even during a ride, since another tab may finish a mine meanwhile.
 // It only looks at the other mines, so it gives nothing away.
-pub live next_level = @saved.value.next_unfinished(@level)
+pub live next_level = if @here is :level(level) {
+  @saved.value.next_unfinished(level)
+} else {
+  none
+}
 
 // This is the colored range that the dial is set to, if it's on one.
 pub live band = @book.band_at(@launch)
@@ -98,7 +108,7 @@ pub fn shove_or_skip() {
 
 fn shove() {
   @before_ride = @saved.value
-  (played, made) = (@level, @launch)
+  (played, made) = (@here, @launch)
   change_save(it => it.record(played, made))
   @ride = Ride(@mine.maze.run(@launch), @mine.maze)
   @ride_seconds = 0.0
@@ -106,15 +116,29 @@ fn shove() {
 
 fn finish_ride() { @ride = none }
 
-pub fn enter(level: Level) {
+pub fn enter(id: MineId) {
   finish_ride()
-  @level = level
-  @last_level.set(level.name)
+  @here = id
+  @last_entered.set(id.name())
+  address.show(id.code())
+}
+
+// This is true from when the address has a bad code until the player dismisses the message.
+pub var had_bad_link = false
+
+pub fn dismiss_bad_link() { @had_bad_link = false }
+
+task follow_address {
+  restart on address.asked
+
+  if address.linked is some(code) { return enter(:wild(code)) }
+  if address.asked is not none { @had_bad_link = true }
+  address.show(@here.code())
 }
 
 pub fn start_over() {
   finish_ride()
-  played = @level
+  played = @here
   change_save(it => it.start_over(played))
 }
 

@@ -116,9 +116,9 @@ test "every shove counts however its ride ends, and doesn't show until then" {
   expect shown_score(tab) == "2 shoves" and tab.count(css(".strip rect")) == 2
 
   var made = Progress()
-  for one in earlier + [last] { made.record(:first_shift, one) }
-  if ending == :start_over { made.start_over(:first_shift) }
+  for one in earlier + [last] { made.record(:level(:first_shift), one) }
+  if ending == :start_over { made.start_over(:level(:first_shift)) }
   after = end_ride(tab, ending)
   expect after.stored(:local, "progress") == json.encode(made)
-  expect shown_score(after) == made.logbook(:first_shift).score().with_noun("shove")
+  expect shown_score(after) == made.logbook(:level(:first_shift)).score().with_noun("shove")
 }

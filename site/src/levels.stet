@@ -62,10 +62,3 @@ pub fn Level.mine(self) -> Mine {
 }
 
 pub fn Level.number(self) -> Int { Int(self) + 1 }
-
-// One shove for each chamber is always enough, and par allows half as many again for misses.
-pub fn Level.par(self) -> Int { @chambers + @chambers / 2 }
-
-pub fn Level.stars(self, shoves: Int) -> Int {
-  if shoves <= @par() { 3 } else if shoves <= @par() + @chambers { 2 } else { 1 }
-}

@@ -15,8 +15,8 @@ import ./rules/cart { Ballast, Launch }
 import ./shapes/point { Point }
 
 // Sound would move a test to Chromium, which is far slower, so only sound.tests plays with it.
-pub fn open_game() -> BrowserTab {
-  tab = open_tab("/")
+pub fn open_game(address: Str = "/", browser: Str = "tab") -> BrowserTab {
+  tab = open_tab(address, browser: browser)
   if tab.is_visible("Mute") { tab.click("Mute") }
   tab
 }
@@ -24,7 +24,7 @@ pub fn open_game() -> BrowserTab {
 // This is much quicker than making the shoves.
 pub fn open_saved(level: Level, shoves: [Launch]) -> BrowserTab {
   var saved = Progress()
-  for launch in shoves { saved.record(level, launch) }
+  for launch in shoves { saved.record(:level(level), launch) }
   tab = open_game()
   tab.store(:local, "progress", json.encode(saved))
   tab.store(:local, "level", json.encode(level.name))
@@ -35,7 +35,7 @@ pub fn open_saved(level: Level, shoves: [Launch]) -> BrowserTab {
 pub fn with_wins_in(levels: [Level]) -> Progress {
   var saved = Progress()
   for level in levels {
-    for gem in level.mine().gems { saved.record(level, gem.launch) }
+    for gem in level.mine().gems { saved.record(:level(level), gem.launch) }
   }
 
   saved
@@ -65,6 +65,10 @@ pub fn win(tab: BrowserTab, level: Level) {
     shove(tab, gem.launch.strength)
   }
 }
+
+pub fn heading(tab: BrowserTab) -> Text { tab.texts(css(".level"))[0] }
+
+pub fn tally(tab: BrowserTab) -> Text { tab.texts(css(".tally span")).join("; ") }
 
 pub fn load(tab: BrowserTab, ballast: Ballast) { tab.click("{ballast.label}, {ballast.weight} kg") }
 

@@ -2,6 +2,7 @@
 // afresh, so not even a save that was edited by hand can color a notch wrongly.
 import json { Json }
 import ./levels { Level }
+import ./mine_id { MineId }
 import ./rules/cart { Launch }
 import ./rules/logbook { Logbook, is_log_of, is_replay, logs_score_alike }
 
@@ -20,11 +21,11 @@ fn Attempt.is_sound(self) -> Bool { @best is none or @best is some(1..) }
 
 const after_damage = Attempt { was_damaged: true }
 
-// The keys are the levels' names.
+// The keys are the mines' names.
 pub type Progress { attempts: Map<Text, Attempt> = Map() }
   // A best score is never lost, and never gets worse.
   claim every method {
-    every played: Level {
+    every played: MineId {
       if old @best(played) is some(before) { @best(played) is some(now) and now <= before }
     }
   }
@@ -42,8 +43,8 @@ pub fn Progress.read_intact(save: Str) -> Progress? {
 }
 
 spec fn has_real_scores(progress: Progress) -> Bool {
-  every level: Level {
-    if progress.best(level) is some(best) { best >= 1 }
+  every id: MineId {
+    if progress.best(id) is some(best) { best >= 1 }
   }
 }
 
@@ -82,17 +83,17 @@ fn read_entry(texts: [Text]) -> Attempt? {
 
 fn Progress.of_entries(entries: Map<Text, List<Text>>) -> Progress {
   // Each mine gets just what its own entry holds, whatever the other entries are.
-  claim every level: Level {
-    if entries.get(level.name) is some(texts) and read_entry(texts) is some(attempt) {
-      result.shoves(level) == attempt.shoves and result.best(level) == attempt.best
+  claim every id: MineId {
+    if entries.get(id.name()) is some(texts) and read_entry(texts) is some(attempt) {
+      result.shoves(id) == attempt.shoves and result.best(id) == attempt.best
     } else {
-      result.shoves(level).is_empty() and result.best(level) is none
+      result.shoves(id).is_empty() and result.best(id) is none
     }
   }
 
-  claim every level: Level {
-    result.was_damaged(level)
-      == (entries.get(level.name) is some(texts) and (read_entry(texts)?.was_damaged else true))
+  claim every id: MineId {
+    result.was_damaged(id)
+      == (entries.get(id.name()) is some(texts) and (read_entry(texts)?.was_damaged else true))
   }
 
   var attempts = Map<Text, Attempt>()
@@ -111,92 +112,90 @@ fn Progress.of_entries(entries: Map<Text, List<Text>>) -> Progress {
   Progress { attempts }
 }
 
-fn Progress.shoves(self, level: Level) -> List<Launch> { @attempts.get(level.name)?.shoves else [] }
+fn Progress.shoves(self, id: MineId) -> List<Launch> { @attempts.get(id.name())?.shoves else [] }
 
-pub fn Progress.logbook(self, level: Level) -> Logbook {
-  claim identical(result.mine, level.mine()) and is_log_of(result, @shoves(level))
+pub fn Progress.logbook(self, id: MineId) -> Logbook {
+  claim identical(result.mine, id.mine()) and is_log_of(result, @shoves(id))
 
-  Logbook(level.mine(), shoves: @shoves(level))
+  Logbook(id.mine(), shoves: @shoves(id))
 }
 
-pub fn Progress.best(self, level: Level) -> Int? { (try @attempts.get(level.name)).best }
+pub fn Progress.best(self, id: MineId) -> Int? { (try @attempts.get(id.name())).best }
 
-// A mine is finished once it has a best score. After the last mine comes the first.
+// A mine is finished once it has a best score. After the twelfth comes the first.
 pub fn Progress.next_unfinished(self, here: Level) -> Level? {
-  claim (result is none) == every other: Level { other == here or @best(other) is not none }
-  claim if result is some(next) { next != here and @best(next) is none }
+  claim (result is none) == every other: Level { other == here or @best(:level(other)) is not none }
+  claim if result is some(next) { next != here and @best(:level(next)) is none }
   claim if result is some(next) {
     every skipped: Level {
-      if 0 < steps_to(skipped, here) < steps_to(next, here) { @best(skipped) is not none }
+      if 0 < steps_to(skipped, here) < steps_to(next, here) { @best(:level(skipped)) is not none }
     }
   }
 
-  Level.all.first_where(other => other.number() > here.number() and @best(other) is none)
-    else Level.all.first_where(other => other.number() < here.number() and @best(other) is none)
+  Level.all.first_where(other => other.number() > here.number() and @best(:level(other)) is none)
+    else Level.all.first_where(
+      other => other.number() < here.number() and @best(:level(other)) is none
+    )
 }
 
 spec fn steps_to(there: Level, here: Level) -> Int {
   (Int(there) - Int(here)).floor_mod(Level.all.size)
 }
 
-pub fn Progress.was_damaged(self, level: Level) -> Bool {
-  @attempts.get(level.name)?.was_damaged else false
+pub fn Progress.was_damaged(self, id: MineId) -> Bool {
+  @attempts.get(id.name())?.was_damaged else false
 }
 
-pub fn Progress.dismiss_damage(edit self, level: Level) {
-  claim every other: Level {
+pub fn Progress.dismiss_damage(edit self, id: MineId) {
+  claim every other: MineId {
     @shoves(other) == old @shoves(other)
       and @best(other) == old @best(other)
-      and @was_damaged(other) == (other != level and old @was_damaged(other))
+      and @was_damaged(other) == (other != id and old @was_damaged(other))
   }
 
-  if edit @attempts.get(level.name) is some(attempt) { attempt.was_damaged = false }
+  if edit @attempts.get(id.name()) is some(attempt) { attempt.was_damaged = false }
 }
 
-spec fn changes_only(level: Level, before: Progress, now: Progress) -> Bool {
-  every other: Level {
-    if other != level {
+spec fn changes_only(id: MineId, before: Progress, now: Progress) -> Bool {
+  every other: MineId {
+    if other != id {
       now.shoves(other) == before.shoves(other) and now.best(other) == before.best(other)
     }
   }
 }
 
-pub fn Progress.record(edit self, level: Level, launch: Launch) {
-  spec is_free = is_replay(launch, old @shoves(level), level.mine().maze)
-  claim if is_free {
-    identical(self, old self)
-  } else {
-    @shoves(level) == old @shoves(level) + [launch]
-  }
+pub fn Progress.record(edit self, id: MineId, launch: Launch) {
+  spec is_free = is_replay(launch, old @shoves(id), id.mine().maze)
+  claim if is_free { identical(self, old self) } else { @shoves(id) == old @shoves(id) + [launch] }
 
-  claim changes_only(level, old self, self)
+  claim changes_only(id, old self, self)
 
   // A best score is only set by a finish, and to the score that the saved shoves are shown with.
-  claim if @logbook(level) returns shown {
+  claim if @logbook(id) returns shown {
     if shown.is_complete() and not is_free {
-      @best(level) == min(shown.score(), old @best(level) else Int.max_value())
+      @best(id) == min(shown.score(), old @best(id) else Int.max_value())
     } else {
-      @best(level) == old @best(level)
+      @best(id) == old @best(id)
     }
   }
 
-  var book = @logbook(level)
+  var book = @logbook(id)
   if book.knows(launch) { return }
   book.record(launch)
-  prove is_log_of(book, @shoves(level) + [launch])
-  edit attempt = @attempts.get_or_insert(level.name, Attempt {})
+  prove is_log_of(book, @shoves(id) + [launch])
+  edit attempt = @attempts.get_or_insert(id.name(), Attempt {})
   attempt.shoves.push(launch)
   if book.is_complete() {
     attempt.best = min(book.score(), attempt.best else book.score())
   }
 
-  prove @shoves(level) == old @shoves(level) + [launch]
-  proof logs_score_alike(book, @logbook(level), @shoves(level))
+  prove @shoves(id) == old @shoves(id) + [launch]
+  proof logs_score_alike(book, @logbook(id), @shoves(id))
 }
 
-pub fn Progress.start_over(edit self, level: Level) {
-  claim every other: Level { @best(other) == old @best(other) }
-  claim @shoves(level).is_empty() and changes_only(level, old self, self)
+pub fn Progress.start_over(edit self, id: MineId) {
+  claim every other: MineId { @best(other) == old @best(other) }
+  claim @shoves(id).is_empty() and changes_only(id, old self, self)
 
-  if edit @attempts.get(level.name) is some(attempt) { attempt.shoves.clear() }
+  if edit @attempts.get(id.name()) is some(attempt) { attempt.shoves.clear() }
 }

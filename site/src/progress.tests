@@ -6,11 +6,13 @@ fn empty_at(strength: Strength) -> Launch { Launch { strength, ballast: :empty }
 
 test "starting over wipes one mine's shoves, and nothing else" {
   var progress = Progress()
-  for strength in [19, 10, 24, 50] { progress.record(:first_shift, empty_at(strength)) }
-  progress.record(:long_drop, empty_at(3))
-  progress.start_over(:first_shift)
-  expect progress.logbook(:first_shift).bands.is_empty() and progress.best(:first_shift) == 4
-  expect progress.shoves(:long_drop) == [empty_at(3)] and progress.best(:long_drop) is none
+  for strength in [19, 10, 24, 50] { progress.record(:level(:first_shift), empty_at(strength)) }
+  progress.record(:level(:long_drop), empty_at(3))
+  progress.start_over(:level(:first_shift))
+  expect progress.logbook(:level(:first_shift)).bands.is_empty()
+    and progress.best(:level(:first_shift)) == 4
+  expect progress.shoves(:level(:long_drop)) == [empty_at(3)]
+    and progress.best(:level(:long_drop)) is none
 }
 
 // A plain model of one mine's score, which knows nothing of bands or logbooks.
@@ -41,18 +43,18 @@ test "a long game that's saved after every step scores as a plain tally does" {
   for _ in 0..240 {
     played = rng.below(tallies.size)
     if rng.below(12) == 0 {
-      progress.start_over(Level.all[played])
+      progress.start_over(:level(Level.all[played]))
       tallies[played] = Tally { best: tallies[played].best }
     } else {
       launch = rng.choice(all_launches()) else panic("there are launches")
-      progress.record(Level.all[played], launch)
+      progress.record(:level(Level.all[played]), launch)
       tallies[played].shove(Level.all[played], launch)
     }
 
     progress = json.decode<Progress>(json.encode(progress))
     for i, tally in tallies {
-      expect progress.logbook(Level.all[i]).score() == tally.score
-      expect progress.best(Level.all[i]) == tally.best
+      expect progress.logbook(:level(Level.all[i])).score() == tally.score
+      expect progress.best(:level(Level.all[i])) == tally.best
     }
   }
 

@@ -9,6 +9,7 @@ import codec
 import sha256
 import ./jewels { jewel_in }
 import ./levels { Level }
+import ./mine_id { MineId }
 import ./rules/band { Band }
 import ./rules/cart { Ballast, all_launches }
 import ./rules/logbook { Logbook }
@@ -19,7 +20,7 @@ const recorded: Str = embed "surveys.txt"
 
 fn survey(level: Level) -> List<Text> {
   book = Logbook(level.mine(), shoves: all_launches())
-  ["{level.name}: layout {layout(book)}, par {level.par()}"] + routes(book)
+  ["{level.name}: layout {layout(book)}, par {MineId.level(level).par()}"] + routes(book)
 }
 
 pub fn layout(book: Logbook) -> Text {

@@ -3,6 +3,7 @@ import widgets/dialog
 import ../game
 import ../jewels { Jewel }
 import ../levels { Level }
+import ../mine_id { MineId }
 import ../rules/logbook { Logbook }
 import ../shapes/rock
 import ../shapes/track { all_rails }
@@ -17,19 +18,20 @@ pub view MineList(on.close) {
     </header>
     <div class="mines">
       for level in Level.all {
+        id = MineId.level(level)
         <button
           class="plain mine mine-{level.name}"
-          class.current={level == game.level}
-          autofocus={level == game.level}
+          class.current={id == game.here}
+          autofocus={id == game.here}
           on.click={
-            game.enter(level)
+            game.enter(id)
             on.close()
           }
         >
-          <Sketch book={game.progress.logbook(level)}/>
-          <strong>"{level.number()}. {level.title}"</strong>
-          if game.progress.best(level) is some(best) {
-            <small><Stars count={level.stars(best)}/>" {best.with_noun("shove")}"</small>
+          <Sketch book={game.progress.logbook(id)}/>
+          <strong>{id.heading()}</strong>
+          if game.progress.best(id) is some(best) {
+            <small><Stars count={id.stars(best)}/>" {best.with_noun("shove")}"</small>
           } else {
             <small>"{level.chambers} chambers"</small>
           }

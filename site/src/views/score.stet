@@ -4,7 +4,10 @@ import ../game
 import ../hint { hint }
 import ../jewels { Jewel }
 import ../levels { Level, advice }
+import ../mine_id { MineId }
 import ./paint { GemShape, Tinted }
+
+const wild_advice = "This is a wild mine. No one ballast reaches every chamber."
 
 pub view Tally() {
   <div class="tally">
@@ -16,7 +19,7 @@ pub view Tally() {
       }
     </svg>
     <span><strong>"{game.lit_chambers.size} of {game.mine.gems.size}"</strong>" chambers"</span>
-    <span><strong>{game.book.score().with_noun("shove")}</strong>", par {game.level.par()}"</span>
+    <span><strong>{game.book.score().with_noun("shove")}</strong>", par {game.here.par()}"</span>
   </div>
 }
 
@@ -30,26 +33,28 @@ pub view Notice() {
       if hint(game.book) is some(nudge) {
         <p class="hint">{nudge}</p>
       } else {
-        <p>{advice(game.level)}</p>
+        <p>
+          {if game.here is :level(level) { advice(level) } else { wild_advice }}
+        </p>
       }
     }
   </div>
 }
 
 view Victory() {
-  <Stars count={game.level.stars(game.book.score())}/>
+  <Stars count={game.here.stars(game.book.score())}/>
   <p><strong>"Every chamber visited, in {game.book.score().with_noun("shove")}!"</strong></p>
   if game.next_level is some(next) {
-    <button class="primary" on.click={enter(next)}>
+    <button class="primary" on.click={enter(:level(next))}>
       "Next mine"<Icon name={icons.arrow_right}/>
     </button>
-  } else {
+  } else if game.here is :level(_) {
     <p>"That's all {Level.all.size} mines. The mountain is yours."</p>
   }
 }
 
-fn enter(level: Level) {
-  game.enter(level)
+fn enter(id: MineId) {
+  game.enter(id)
   Window.focus("shove")
 }
 

@@ -1,9 +1,7 @@
-import test_tabs { BrowserTab, css, wait }
-import ../playing { colored_notches, open_game, shove }
+import test_tabs { css, wait }
+import ../playing { colored_notches, open_game, shove, tally }
 
 with test_tabs
-
-fn tally(tab: BrowserTab) -> Text { tab.texts(css(".tally span")).join("; ") }
 
 test "a stall counts as a shove, and a replay doesn't" {
   tab = open_game()

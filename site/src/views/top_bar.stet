@@ -14,7 +14,7 @@ pub view TopBar() {
   <header>
     <h1>"The Cart Chooses"</h1>
     <button class="level" aria-haspopup="dialog" on.click={@is_choosing_mine = true}>
-      "{game.level.number()}. {game.level.title}"
+      {game.here.heading()}
       <Icon name={icons.chevron_down}/>
     </button>
     <div class="score"><Tally/></div>

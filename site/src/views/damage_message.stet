@@ -1,32 +1,0 @@
-// Tells the player which mines a damaged save has cost them.
-import icons { Icon }
-import ../game
-import ../levels { Level }
-
-pub view DamageMessage() {
-  if not game.damaged_levels.is_empty() {
-    <div class="damage" role="alert">
-      <p>{wording(game.damaged_levels)}</p>
-      <button class="ghost icon" aria-label="Dismiss" on.click={game.dismiss_damage()}>
-        <Icon name={icons.x}/>
-      </button>
-    </div>
-  }
-}
-
-fn wording(damaged: [Level]) -> Text {
-  if damaged.size == Level.all.size {
-    return "The save couldn't be read, so every mine starts afresh."
-  }
-
-  var titles = damaged.map(level => level.title)
-  last = titles.pop() else panic("there's no message without damage")
-  if titles.is_empty() {
-    "The save for {last} was damaged, so that mine starts afresh."
-  } else {
-    "The saves for {titles.join(", ")} and {last} were damaged, so those mines start afresh."
-  }
-}
-
-expect wording([:first_shift, :pay_dirt, :fools_gold])
-  == "The saves for First Shift, Pay Dirt and Fool's Gold were damaged, so those mines start afresh."
