@@ -3,7 +3,7 @@ import json
 import random
 import test_tabs { BrowserTab, css, wait }
 import ./levels { Level }
-import ./playing { open_game }
+import ./playing { open_game, wild }
 import ./progress { Progress }
 import ./rules/cart { Launch }
 import ./rules/logbook { Logbook }
@@ -212,4 +212,59 @@ test "a tab that hasn't heard of the damage doesn't save over the other mines" {
   tab.reload()
   expect tally(tab) == ["1 of 3", "1 shove"] and tab.stored(:local, "progress.unread") == save
   expect_damage(tab, [:first_shift])
+}
+
+// Each of these wild mines has one shove, whose strength is 30 if it's sound and 61 if it isn't.
+fn save_with_wild(take saved: Progress, sound: [Str], damaged: [Text]) -> Text {
+  for name in sound {
+    saved.record(wild(name), Launch { strength: 30, ballast: :empty })
+  }
+
+  for name in damaged {
+    saved.record(wild(name), Launch { strength: 59, ballast: :iron })
+  }
+
+  json.encode(saved).replace(`"strength":59`, `"strength":61`)
+}
+
+test "a damaged wild mine is named by its code, and costs no other mine" {
+  tab = open_with(save_with_wild(playing.with_wins_in([:first_shift]), ["M-8"], ["S-1"]))
+  for (name, shoves) in [("S-1", "0 shoves"), ("M-8", "1 shove")] {
+    tab.visit("/?mine={name}")
+    expect message(tab) == ["The save for S-1 was damaged, so that mine starts afresh."]
+    expect tally(tab)[1] == shoves and standings(tab)[0] == "★★★ 3 shoves"
+    expect tab.texts(css(".level")) == [name]
+  }
+
+  tab.click("Dismiss")
+  tab.reload()
+  expect message(tab).is_empty() and tally(tab)[1] == "1 shove"
+}
+
+test "twelve damaged wild mines aren't taken for every mine" {
+  tab = open_with(save_with_wild(Progress(), [], List.filled_by(12, i => "S-{i + 1}")))
+  expect message(tab) == [
+    "The saves for S-1, S-2, S-3, S-4, S-5, S-6, S-7, S-8, S-9, S-10, S-11 and S-12 were damaged, so those mines start afresh.",
+  ]
+}
+
+test "damage to all of the twelve is damage to every mine only if no wild one is spared" {
+  save = save_with("null", Level.all)
+  expect message(open_with(save)) == [all_afresh]
+  tab = open_with(save.replace(`"first_shift"`, `"M-8":{"best":9},"first_shift"`))
+  expect message(tab)[0].ends_with("and The Mother Lode were damaged, so those mines start afresh.")
+}
+
+test "the message about an unreadable save is the same after a shove in a wild mine" {
+  tab = open_with("hello")
+  tab.visit("/?mine=M-8")
+  playing.shove(tab, 30)
+  tab.reload()
+  expect message(tab) == [all_afresh] and tally(tab)[1] == "1 shove"
+}
+
+test "an entry under another spelling of a code belongs to no mine" {
+  tab = open_with(`{"attempts":{"m8":null,"M-08":{"shoves":[{"strength":9,"ballast":"iron"}]}}}`)
+  tab.visit("/?mine=M-8")
+  expect message(tab).is_empty() and tally(tab)[1] == "0 shoves"
 }

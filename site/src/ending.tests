@@ -1,21 +1,14 @@
 // Where "Next mine" leads, and when the ending shows in its place.
 import json
 import random
-import test_tabs { BrowserTab, css }
+import test_tabs { css }
 import ./levels { Level }
-import ./playing { enter, open_game, shove, with_wins_in }
-import ./progress { Progress }
+import ./playing { enter, open_game, open_with, shove, with_wins_in }
 import ./rules/cart { Launch }
 
 with test_tabs
 
 const ending = "That's all 12 mines. The mountain is yours."
-
-fn open_with(saved: Progress) -> BrowserTab {
-  tab = open_game()
-  tab.store(:local, "progress", json.encode(saved))
-  tab
-}
 
 test "Next mine skips finished mines, even one that was started over" {
   var saved = with_wins_in([:long_drop, :pay_dirt])

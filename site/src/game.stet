@@ -1,7 +1,6 @@
 // The state of the game, and everything that a player can do to it.
 import storage
 import ./address
-import ./levels { Level }
 import ./mine_id { MineId }
 import ./progress { Progress }
 import ./rules/cart { Ballast, Launch, notches }
@@ -25,11 +24,12 @@ fn change_save(change: pure fn(edit Progress)) {
 }
 
 // These are the mines that damage has wiped, until the player dismisses the message about them.
-pub live damaged_levels = Level.all.filter(level => @saved.value.was_damaged(:level(level)))
+pub live damaged = @saved.value.damaged()
+pub live was_all_lost = @saved.value.was_all_lost()
 
 pub fn dismiss_damage() {
-  told = @damaged_levels
-  change_save(it => for level in told { it.dismiss_damage(:level(level)) })
+  told = @damaged
+  change_save(it => for id in told { it.dismiss_damage(id) })
 }
 
 // A shove is saved as soon as it's made. Until its ride is over, the page goes on showing the

@@ -45,6 +45,13 @@ pub fn MineId.stars(self, shoves: Int) -> Int {
   if shoves <= @par() { 3 } else if shoves <= @par() + @chambers() { 2 } else { 1 }
 }
 
+pub fn MineId.title(self) -> Text {
+  match self {
+    :level(level) => level.title
+    :wild(code) => code.name()
+  }
+}
+
 // This is what the top bar and the list of mines call it.
 pub fn MineId.heading(self) -> Text {
   match self {

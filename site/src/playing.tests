@@ -9,7 +9,9 @@
 import colors
 import json
 import test_tabs { BrowserTab, css, open_tab, wait }
+import ./code { Code }
 import ./levels { Level }
+import ./mine_id { MineId }
 import ./progress { Progress }
 import ./rules/cart { Ballast, Launch }
 import ./shapes/point { Point }
@@ -31,6 +33,14 @@ pub fn open_saved(level: Level, shoves: [Launch]) -> BrowserTab {
   tab.reload()
   tab
 }
+
+pub fn open_with(saved: Progress, address: Str = "/") -> BrowserTab {
+  tab = open_game(address: address)
+  tab.store(:local, "progress", json.encode(saved))
+  tab
+}
+
+pub fn wild(name: Str) -> MineId { :wild(Code.read(name) else panic("not a code: {name}")) }
 
 pub fn with_wins_in(levels: [Level]) -> Progress {
   var saved = Progress()

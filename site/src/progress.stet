@@ -1,6 +1,7 @@
 // What's kept between visits. Only the launches are saved, and the colors are worked out from them
 // afresh, so not even a save that was edited by hand can color a notch wrongly.
 import json { Json }
+import ./code { Code }
 import ./levels { Level }
 import ./mine_id { MineId }
 import ./rules/cart { Launch }
@@ -22,7 +23,11 @@ fn Attempt.is_sound(self) -> Bool { @best is none or @best is some(1..) }
 const after_damage = Attempt { was_damaged: true }
 
 // The keys are the mines' names.
-pub type Progress { attempts: Map<Text, Attempt> = Map() }
+pub type Progress {
+  attempts: Map<Text, Attempt> = Map(),
+  // Nothing says which wild mines an unreadable save had. This is cleared with `was_damaged`.
+  was_unreadable: Bool = false,
+}
   // A best score is never lost, and never gets worse.
   claim every method {
     every played: MineId {
@@ -53,7 +58,7 @@ pub fn Progress.salvage(save: Str) -> Progress {
   claim has_real_scores(result)
 
   entries = entries_in(save) catch _ {
-    return Progress { attempts: Map.of(Level.all, level => (level.name, after_damage)) }
+    return Progress { attempts: Map.of(Level.all, level => (level.name, after_damage)), was_unreadable: true }
   }
 
   Progress.of_entries(entries)
@@ -146,6 +151,21 @@ pub fn Progress.was_damaged(self, id: MineId) -> Bool {
   @attempts.get(id.name())?.was_damaged else false
 }
 
+// The twelve come first, in their order.
+pub fn Progress.damaged(self) -> List<MineId> {
+  wild = @attempts.filter_map((name, attempt) => if attempt.was_damaged { code_named(name) } else { none })
+  Level.all.map(level => MineId.level(level)).filter(id => @was_damaged(id))
+    + wild.map(code => MineId.wild(code))
+}
+
+fn code_named(name: Str) -> Code? { MineId.from_name(name)?.code() }
+
+// Whether the damage spared no mine. A wild one with no entry had nothing to lose.
+pub fn Progress.was_all_lost(self) -> Bool {
+  @was_unreadable
+    or (Level.all.all(level => @was_damaged(:level(level))) and @attempts.all((name, _) => code_named(name) is none))
+}
+
 pub fn Progress.dismiss_damage(edit self, id: MineId) {
   claim every other: MineId {
     @shoves(other) == old @shoves(other)
@@ -154,6 +174,7 @@ pub fn Progress.dismiss_damage(edit self, id: MineId) {
   }
 
   if edit @attempts.get(id.name()) is some(attempt) { attempt.was_damaged = false }
+  @was_unreadable = false
 }
 
 spec fn changes_only(id: MineId, before: Progress, now: Progress) -> Bool {

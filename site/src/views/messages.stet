@@ -1,7 +1,7 @@
 // Tells the player which mines a damaged save has cost them, or that a link led to no mine.
 import icons { Icon }
 import ../game
-import ../levels { Level }
+import ../mine_id { MineId }
 
 pub view Messages() {
   <div class="messages">
@@ -10,9 +10,13 @@ pub view Messages() {
         "The link's code isn't a mine. A code looks like M-42."
       </Message>
     }
-    if not game.damaged_levels.is_empty() {
+    if not game.damaged.is_empty() {
       <Message class="damage" on.dismiss={game.dismiss_damage()}>
-        {wording(game.damaged_levels)}
+        if game.was_all_lost {
+          "The save couldn't be read, so every mine starts afresh."
+        } else {
+          {wording(game.damaged)}
+        }
       </Message>
     }
   </div>
@@ -27,12 +31,8 @@ view Message(children: view(), on.dismiss, ...div) {
   </div>
 }
 
-fn wording(damaged: [Level]) -> Text {
-  if damaged.size == Level.all.size {
-    return "The save couldn't be read, so every mine starts afresh."
-  }
-
-  var titles = damaged.map(level => level.title)
+fn wording(damaged: [MineId]) -> Text {
+  var titles = damaged.map(id => id.title())
   last = titles.pop() else panic("there's no message without damage")
   if titles.is_empty() {
     "The save for {last} was damaged, so that mine starts afresh."
@@ -41,5 +41,5 @@ fn wording(damaged: [Level]) -> Text {
   }
 }
 
-expect wording([:first_shift, :pay_dirt, :fools_gold])
+expect wording([:level(:first_shift), :level(:pay_dirt), :level(:fools_gold)])
   == "The saves for First Shift, Pay Dirt and Fool's Gold were damaged, so those mines start afresh."
