@@ -140,6 +140,10 @@ const bad_entries: List<Text> = [
   `{"best":"3","shoves":[SHOVE]}`,
   `{"best":1e999,"shoves":[SHOVE]}`,
   `{"best":"\ud800"}`,
+  `{"best":3,"first":0}`,
+  `{"best":3,"first":4.5}`,
+  `{"wiped":-1,"shoves":[SHOVE]}`,
+  `{"wiped":9223372036854775807,"shoves":[SHOVE]}`,
   // A strict parser refuses a whole text for any of these, which repeat a name or nest deeply.
   `{"best":3,"best":4}`,
   `{"best":3},"NAME":{"best":4}`,

@@ -1,5 +1,6 @@
 import json
 import test_tabs { BrowserTab, becomes_true, css, wait }
+import ./levels { Level }
 import ./playing { colored_notches, open_game }
 
 with test_tabs

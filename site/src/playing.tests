@@ -8,12 +8,14 @@
 //     19     stalls short of the Emerald       36–60  Ruby
 import colors
 import json
+import random
 import test_tabs { BrowserTab, css, open_tab, wait }
 import ./code { Code }
 import ./levels { Level }
 import ./mine_id { MineId }
 import ./progress { Progress }
-import ./rules/cart { Ballast, Launch }
+import ./rules/cart { Ballast, Launch, all_launches }
+import ./rules/logbook { Logbook }
 import ./shapes/point { Point }
 
 // Sound would move a test to Chromium, which is far slower, so only sound.tests plays with it.
@@ -74,6 +76,28 @@ pub fn win(tab: BrowserTab, level: Level) {
     load(tab, gem.launch.ballast)
     shove(tab, gem.launch.strength)
   }
+}
+
+pub fn make(tab: BrowserTab, launches: [Launch]) {
+  for launch in launches {
+    load(tab, launch.ballast)
+    shove(tab, launch.strength)
+  }
+}
+
+// These shoves finish the mine with the last of them, and none is a replay.
+pub fn way_to_finish(id: MineId, shoves: Int) -> List<Launch> {
+  mine = id.mine()
+  var rng = random.new(1)
+  loop {
+    launches = rng.sample(all_launches(), shoves)
+    book = Logbook(mine, shoves: launches)
+    if book.is_complete() and book.score() == shoves { return launches }
+  }
+}
+
+pub fn start_over(tab: BrowserTab) {
+  for label in ["Start over", "Wipe the dial"] { tab.click(label) }
 }
 
 pub fn heading(tab: BrowserTab) -> Text { tab.texts(css(".level"))[0] }

@@ -11,14 +11,23 @@ data Attempt {
   shoves: List<Launch> = [],
   // This is the fewest shoves in which the mine has ever been finished.
   best: Int? = none,
+  // Only a wild mine has a first score. Until it has, `wiped` counts the shoves that starting over
+  // has taken out of `shoves`.
+  first: Int? = none,
+  wiped: Int = 0,
   // This stays set until the player dismisses the message, so a reload doesn't lose that.
   was_damaged: Bool = false,
 }
 
 Attempt is Json
 
-// A shove that isn't a real launch can't be read at all, so only the score is left to test.
-fn Attempt.is_sound(self) -> Bool { @best is none or @best is some(1..) }
+// A shove that isn't a real launch can't be read at all, so only the counts are left to test.
+fn Attempt.is_sound(self) -> Bool {
+  (@best else 1) >= 1 and (@first else 1) >= 1 and 0 <= @wiped <= most_wiped
+}
+
+// Only an edit by hand can pass this, and it leaves room to go on adding.
+const most_wiped = Int.max_value() / 2
 
 const after_damage = Attempt { was_damaged: true }
 
@@ -32,6 +41,13 @@ pub type Progress {
   claim every method {
     every played: MineId {
       if old @best(played) is some(before) { @best(played) is some(now) and now <= before }
+    }
+  }
+  // A first score never changes, and nor is a wiped shove ever forgotten.
+  claim every method {
+    every played: MineId {
+      @wiped(played) >= old @wiped(played)
+        and (old @first(played) is none or @first(played) == old @first(played))
     }
   }
 
@@ -49,7 +65,7 @@ pub fn Progress.read_intact(save: Str) -> Progress? {
 
 spec fn has_real_scores(progress: Progress) -> Bool {
   every id: MineId {
-    if progress.best(id) is some(best) { best >= 1 }
+    (progress.best(id) else 1) >= 1 and (progress.first(id) else 1) >= 1
   }
 }
 
@@ -58,7 +74,10 @@ pub fn Progress.salvage(save: Str) -> Progress {
   claim has_real_scores(result)
 
   entries = entries_in(save) catch _ {
-    return Progress { attempts: Map.of(Level.all, level => (level.name, after_damage)), was_unreadable: true }
+    return Progress {
+      attempts: Map.of(Level.all, level => (level.name, after_damage)),
+      was_unreadable: true,
+    }
   }
 
   Progress.of_entries(entries)
@@ -127,6 +146,10 @@ pub fn Progress.logbook(self, id: MineId) -> Logbook {
 
 pub fn Progress.best(self, id: MineId) -> Int? { (try @attempts.get(id.name())).best }
 
+pub fn Progress.first(self, id: MineId) -> Int? { (try @attempts.get(id.name())).first }
+
+fn Progress.wiped(self, id: MineId) -> Int { @attempts.get(id.name())?.wiped else 0 }
+
 // A mine is finished once it has a best score. After the twelfth comes the first.
 pub fn Progress.next_unfinished(self, here: Level) -> Level? {
   claim (result is none) == every other: Level { other == here or @best(:level(other)) is not none }
@@ -153,7 +176,12 @@ pub fn Progress.was_damaged(self, id: MineId) -> Bool {
 
 // The twelve come first, in their order.
 pub fn Progress.damaged(self) -> List<MineId> {
-  wild = @attempts.filter_map((name, attempt) => if attempt.was_damaged { code_named(name) } else { none })
+  wild = @attempts.filter_map((name, attempt) => if attempt.was_damaged {
+    code_named(name)
+  } else {
+    none
+  })
+
   Level.all.map(level => MineId.level(level)).filter(id => @was_damaged(id))
     + wild.map(code => MineId.wild(code))
 }
@@ -163,7 +191,8 @@ fn code_named(name: Str) -> Code? { MineId.from_name(name)?.code() }
 // Whether the damage spared no mine. A wild one with no entry had nothing to lose.
 pub fn Progress.was_all_lost(self) -> Bool {
   @was_unreadable
-    or (Level.all.all(level => @was_damaged(:level(level))) and @attempts.all((name, _) => code_named(name) is none))
+    or (Level.all.all(level => @was_damaged(:level(level)))
+      and @attempts.all((name, _) => code_named(name) is none))
 }
 
 pub fn Progress.dismiss_damage(edit self, id: MineId) {
@@ -208,6 +237,7 @@ pub fn Progress.record(edit self, id: MineId, launch: Launch) {
   attempt.shoves.push(launch)
   if book.is_complete() {
     attempt.best = min(book.score(), attempt.best else book.score())
+    if id is :wild(_) and attempt.first is none { attempt.first = attempt.wiped + book.score() }
   }
 
   prove @shoves(id) == old @shoves(id) + [launch]
@@ -218,5 +248,9 @@ pub fn Progress.start_over(edit self, id: MineId) {
   claim every other: MineId { @best(other) == old @best(other) }
   claim @shoves(id).is_empty() and changes_only(id, old self, self)
 
-  if edit @attempts.get(id.name()) is some(attempt) { attempt.shoves.clear() }
+  score = @logbook(id).score()
+  if edit @attempts.get(id.name()) is some(attempt) {
+    if id is :wild(_) and attempt.first is none { attempt.wiped += score }
+    attempt.shoves.clear()
+  }
 }

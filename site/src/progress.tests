@@ -21,40 +21,57 @@ data Tally {
   visited: Set<Int> = Set(),
   score: Int = 0,
   best: Int? = none,
+  // This is every shove that has ever counted, whether or not it was wiped since.
+  spent: Int = 0,
+  first: Int? = none,
 }
 
-fn Tally.shove(edit self, level: Level, launch: Launch) {
-  maze = level.mine().maze
+fn Tally.shove(edit self, id: MineId, launch: Launch) {
+  maze = id.mine().maze
   route = maze.run(launch).route
   outcome: (Text, Route) = (launch.ballast.name, route)
-  if @visited.size == level.chambers or @seen.has(outcome) { return }
+  if @visited.size == id.chambers() or @seen.has(outcome) { return }
   @seen.push(outcome)
   @score += 1
+  @spent += 1
   for leg in route {
     if maze.is_chamber(leg.to) and not leg.is_stall { @visited.add(leg.to) }
   }
 
-  if @visited.size == level.chambers and @score < (@best else Int.max_value()) { @best = @score }
+  if @visited.size < id.chambers() { return }
+  if @best is none and id is :wild(_) { @first = @spent }
+  if @score < (@best else Int.max_value()) { @best = @score }
 }
 
 test "a long game that's saved after every step scores as a plain tally does" {
+  set_time_limit(2m)
   var rng = random.new(each(1..=4))
-  var progress = Progress(), tallies = List.filled(2, Tally {})
-  for _ in 0..240 {
+  mines: List<MineId> = [
+    :level(:first_shift),
+    :level(:long_drop),
+    :wild(Code { size: :small, number: 1 }),
+    :wild(Code { size: :small, number: 11 }),
+  ]
+
+  var progress = Progress(), tallies = List.filled(mines.size, Tally {})
+  for _ in 0..800 {
     played = rng.below(tallies.size)
     if rng.below(12) == 0 {
-      progress.start_over(:level(Level.all[played]))
-      tallies[played] = Tally { best: tallies[played].best }
+      progress.start_over(mines[played])
+      tallies[played] = Tally { ..tallies[played], seen: [], visited: Set(), score: 0 }
     } else {
-      launch = rng.choice(all_launches()) else panic("there are launches")
-      progress.record(:level(Level.all[played]), launch)
-      tallies[played].shove(Level.all[played], launch)
+      // A wild mine has chambers that blind luck seldom finds, so some shoves are aimed.
+      aimed = mines[played].mine().gems.map(gem => gem.launch)
+      launch = rng.choice(if rng.below(3) == 0 { aimed } else { all_launches() })
+        else panic("there are launches")
+      progress.record(mines[played], launch)
+      tallies[played].shove(mines[played], launch)
     }
 
-    progress = json.decode<Progress>(json.encode(progress))
+    progress = Progress.read_intact(json.encode(progress)) else panic("play damaged the save")
     for i, tally in tallies {
-      expect progress.logbook(:level(Level.all[i])).score() == tally.score
-      expect progress.best(:level(Level.all[i])) == tally.best
+      expect progress.logbook(mines[i]).score() == tally.score
+      expect progress.best(mines[i]) == tally.best and progress.first(mines[i]) == tally.first
     }
   }
 

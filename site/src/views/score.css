@@ -10,7 +10,8 @@
 .notice :global(svg), .notice button { flex: none; }
 .won { background: linear-gradient(90deg, #3a2414, #6b4416, #3a2414); }
 .won strong { font: 700 1.15rem var(--font-heading); }
-.won .stars { font-size: 1.8rem; animation: celebrate 0.7s cubic-bezier(0.2, 1.8, 0.5, 1); }
+.won > .stars { font-size: 1.8rem; animation: celebrate 0.7s cubic-bezier(0.2, 1.8, 0.5, 1); }
+.scores { display: block; font-size: 0.8rem; color: var(--foreground); }
 
 .stars { color: #ffffff30; line-height: 1; white-space: nowrap; }
 .earned { color: #ffd23f; }
@@ -21,7 +22,7 @@
   .tally { display: grid; gap: 0; font-size: 0.8rem; line-height: 1.3; text-align: end; }
   .tally svg { display: none; }
   .notice, .won strong { font-size: 0.85rem; }
-  .won .stars { font-size: 1.3rem; }
+  .won > .stars { font-size: 1.3rem; }
 }
 
 @media (max-width: 42rem) and (orientation: landscape) {

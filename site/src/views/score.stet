@@ -31,10 +31,11 @@ pub view Notice() {
     } else {
       <Icon name={icons.hard_hat}/>
       if hint(game.book) is some(nudge) {
-        <p class="hint">{nudge}</p>
+        <p class="hint">{nudge}<WildScores/></p>
       } else {
         <p>
           {if game.here is :level(level) { advice(level) } else { wild_advice }}
+          <WildScores/>
         </p>
       }
     }
@@ -43,7 +44,10 @@ pub view Notice() {
 
 view Victory() {
   <Stars count={game.here.stars(game.book.score())}/>
-  <p><strong>"Every chamber visited, in {game.book.score().with_noun("shove")}!"</strong></p>
+  <p>
+    <strong>"Every chamber visited, in {game.book.score().with_noun("shove")}!"</strong>
+    <WildScores/>
+  </p>
   if game.next_level is some(next) {
     <button class="primary" on.click={enter(:level(next))}>
       "Next mine"<Icon name={icons.arrow_right}/>
@@ -56,6 +60,19 @@ view Victory() {
 fn enter(id: MineId) {
   game.enter(id)
   Window.focus("shove")
+}
+
+// A wild mine's scores are shown in the mine itself, since the list may no longer have it.
+view WildScores() {
+  if game.here is :wild(_) and game.progress.best(game.here) is some(best) {
+    <small class="scores">"Best: "<Scores id={game.here} best={best}/></small>
+  }
+}
+
+// A mine's best score, and its first if that's another.
+pub view Scores(id: MineId, best: Int) {
+  <Stars count={id.stars(best)}/>" {best.with_noun("shove")}"
+  if game.progress.first(id) is some(first) and first != best { ", first score {first}" }
 }
 
 pub view Stars(count: Int) {
