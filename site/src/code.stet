@@ -1,10 +1,10 @@
 // The codes that name wild mines, such as M-42.
 import time
 
-pub table MineSize | letter: Str | label: Str | chambers: Int {
-  small            | "S"         | "Small"    | 5
-  medium           | "M"         | "Medium"   | 7
-  large            | "L"         | "Large"    | 9
+pub table MineSize | letter: Str | chambers: Int {
+  small            | "S"         | 5
+  medium           | "M"         | 7
+  large            | "L"         | 9
 }
 
 pub const last_number = 9999

@@ -1,6 +1,7 @@
 // The state of the game, and everything that a player can do to it.
 import storage
 import ./address
+import ./code { Code, MineSize }
 import ./mine_id { MineId }
 import ./progress { Progress }
 import ./rules/cart { Ballast, Launch, notches }
@@ -121,6 +122,11 @@ pub fn enter(id: MineId) {
   @here = id
   @last_entered.set(id.name())
   address.show(id.code())
+}
+
+pub fn new_code(size: MineSize) -> Code {
+  codes = @saved.value.new_codes(size)
+  codes[Random.below(codes.size)]
 }
 
 // This is true from when the address has a bad code until the player dismisses the message.

@@ -71,6 +71,12 @@ pub fn enter(tab: BrowserTab, level: Level) {
   tab.click(css(".mine-{level.name}"))
 }
 
+pub fn type_code(tab: BrowserTab, typed: Str) {
+  tab.click(css(".level"))
+  tab.type("Code", typed)
+  tab.click("Open")
+}
+
 pub fn win(tab: BrowserTab, level: Level) {
   for gem in level.mine().gems {
     load(tab, gem.launch.ballast)

@@ -1,7 +1,7 @@
 // What's kept between visits. Only the launches are saved, and the colors are worked out from them
 // afresh, so not even a save that was edited by hand can color a notch wrongly.
 import json { Json }
-import ./code { Code }
+import ./code { Code, MineSize, all_codes }
 import ./levels { Level }
 import ./mine_id { MineId }
 import ./rules/cart { Launch }
@@ -168,6 +168,21 @@ pub fn Progress.next_unfinished(self, here: Level) -> Level? {
 
 spec fn steps_to(there: Level, here: Level) -> Int {
   (Int(there) - Int(here)).floor_mod(Level.all.size)
+}
+
+// A mine that was started over still has progress, and one that damage has wiped has none.
+fn Attempt.has_progress(self) -> Bool {
+  not @shoves.is_empty() or @best is not none or @first is not none or @wiped > 0
+}
+
+fn Progress.has_progress(self, code: Code) -> Bool {
+  @attempts.get(code.name())?.has_progress() else false
+}
+
+// "New mine" picks among these.
+pub fn Progress.new_codes(self, size: MineSize) -> List<Code> {
+  unplayed = all_codes(size).filter(code => not @has_progress(code))
+  if unplayed.is_empty() { all_codes(size) } else { unplayed }
 }
 
 pub fn Progress.was_damaged(self, id: MineId) -> Bool {

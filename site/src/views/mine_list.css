@@ -4,6 +4,9 @@
 .mine:hover, .mine.current { border-color: var(--brass); }
 small { color: var(--muted-foreground); }
 
+h3 { margin-bottom: 0; }
+.ways-in { display: flex; flex-wrap: wrap; align-items: center; gap: 0.6rem 1.4rem; }
+
 svg { width: 100%; height: 5rem; }
 path { fill: none; stroke: #8a7783; stroke-width: 1.5; vector-effect: non-scaling-stroke; }
 circle { fill: color-mix(in srgb, currentColor 35%, black); }

@@ -9,8 +9,14 @@ import ../shapes/rock
 import ../shapes/track { all_rails }
 import ./paint { Tinted }
 import ./score { Stars }
+import ./wild_mines { CodeField, NewMine, TodaysMine }
 
 pub view MineList(on.close) {
+  fn choose(id: MineId) {
+    game.enter(id)
+    on.close()
+  }
+
   <dialog.Dialog class="mine-list" aria-label="Mines" on.close={on.close()}>
     <header>
       <h2>"Choose a mine"</h2>
@@ -23,10 +29,7 @@ pub view MineList(on.close) {
           class="plain mine mine-{level.name}"
           class.current={id == game.here}
           autofocus={id == game.here}
-          on.click={
-            game.enter(id)
-            on.close()
-          }
+          on.click={choose(id)}
         >
           <Sketch book={game.progress.logbook(id)}/>
           <strong>{id.heading()}</strong>
@@ -37,6 +40,12 @@ pub view MineList(on.close) {
           }
         </button>
       }
+    </div>
+    <h3>"Wild mines"</h3>
+    <div class="ways-in">
+      <TodaysMine autofocus={game.here is :wild(_)} on.choose={choose(:wild(value))}/>
+      <NewMine on.choose={choose(:wild(value))}/>
+      <CodeField on.choose={choose(:wild(value))}/>
     </div>
   </dialog.Dialog>
 }
