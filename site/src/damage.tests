@@ -24,7 +24,7 @@ fn message(tab: BrowserTab) -> List<Text> { tab.texts(css(".damage p")) }
 // What the list of mines says under each one's name.
 fn standings(tab: BrowserTab) -> List<Text> {
   tab.click(css(".level"))
-  found = tab.texts(css(".mine small"))
+  found = tab.texts(css(".mines:not(.recent) small"))
   tab.click("Close")
   found
 }
@@ -271,4 +271,16 @@ test "an entry under another spelling of a code belongs to no mine" {
   tab = open_with(`{"attempts":{"m8":null,"M-08":{"shoves":[{"strength":9,"ballast":"iron"}]}}}`)
   tab.visit("/?mine=M-8")
   expect message(tab).is_empty() and tally(tab)[1] == "0 shoves"
+}
+
+test "damage takes only its own mine off the list, and leaves the rest in their order" {
+  var saved = Progress()
+  for name in ["S-2", "M-8"] {
+    saved.record(wild(name), Launch { strength: 30, ballast: :empty })
+  }
+
+  saved.record(wild("S-2"), Launch { strength: 30, ballast: :sand })
+  tab = open_with(save_with_wild(saved, ["L-5"], ["S-1"]))
+  tab.click(css(".level"))
+  expect tab.texts(css(".recent strong")) == ["L-5", "S-2", "M-8"]
 }

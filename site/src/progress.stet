@@ -31,7 +31,7 @@ const most_wiped = Int.max_value() / 2
 
 const after_damage = Attempt { was_damaged: true }
 
-// The keys are the mines' names.
+// The keys are the mines' names, in the order that they were last shoved in.
 pub type Progress {
   attempts: Map<Text, Attempt> = Map(),
   // Nothing says which wild mines an unreadable save had. This is cleared with `was_damaged`.
@@ -179,6 +179,19 @@ fn Progress.has_progress(self, code: Code) -> Bool {
   @attempts.get(code.name())?.has_progress() else false
 }
 
+const most_recent = 10
+
+// These are the wild mines that were last shoved in, newest first.
+pub fn Progress.recent(self) -> List<Code> {
+  played = @attempts.filter_map((name, attempt) => if attempt.has_progress() {
+    code_named(name)
+  } else {
+    none
+  })
+
+  played[max(0, played.size - most_recent)..].reversed()
+}
+
 // "New mine" picks among these.
 pub fn Progress.new_codes(self, size: MineSize) -> List<Code> {
   unplayed = all_codes(size).filter(code => not @has_progress(code))
@@ -248,13 +261,17 @@ pub fn Progress.record(edit self, id: MineId, launch: Launch) {
   if book.knows(launch) { return }
   book.record(launch)
   prove is_log_of(book, @shoves(id) + [launch])
-  edit attempt = @attempts.get_or_insert(id.name(), Attempt {})
+  name = id.name()
+  var attempt = copy @attempts.get(name) else Attempt {}
   attempt.shoves.push(launch)
   if book.is_complete() {
     attempt.best = min(book.score(), attempt.best else book.score())
     if id is :wild(_) and attempt.first is none { attempt.first = attempt.wiped + book.score() }
   }
 
+  // The entry moves to the end.
+  @attempts.retain((other, _) => other != name)
+  @attempts[name] = attempt
   prove @shoves(id) == old @shoves(id) + [launch]
   proof logs_score_alike(book, @logbook(id), @shoves(id))
 }

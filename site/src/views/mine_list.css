@@ -4,6 +4,7 @@
 .mine:hover, .mine.current { border-color: var(--brass); }
 small { color: var(--muted-foreground); }
 
+.recent:empty { display: none; }
 h3 { margin-bottom: 0; }
 .ways-in { display: flex; flex-wrap: wrap; align-items: center; gap: 0.6rem 1.4rem; }
 

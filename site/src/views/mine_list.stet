@@ -8,7 +8,7 @@ import ../rules/logbook { Logbook }
 import ../shapes/rock
 import ../shapes/track { all_rails }
 import ./paint { Tinted }
-import ./score { Stars }
+import ./score { Scores }
 import ./wild_mines { CodeField, NewMine, TodaysMine }
 
 pub view MineList(on.close) {
@@ -24,21 +24,12 @@ pub view MineList(on.close) {
     </header>
     <div class="mines">
       for level in Level.all {
-        id = MineId.level(level)
-        <button
-          class="plain mine mine-{level.name}"
-          class.current={id == game.here}
-          autofocus={id == game.here}
-          on.click={choose(id)}
-        >
-          <Sketch book={game.progress.logbook(id)}/>
-          <strong>{id.heading()}</strong>
-          if game.progress.best(id) is some(best) {
-            <small><Stars count={id.stars(best)}/>" {best.with_noun("shove")}"</small>
-          } else {
-            <small>"{level.chambers} chambers"</small>
-          }
-        </button>
+        <Tile
+          class="mine-{level.name}"
+          id={:level(level)}
+          autofocus={game.here == :level(level)}
+          on.click={choose(:level(level))}
+        />
       }
     </div>
     <h3>"Wild mines"</h3>
@@ -47,7 +38,31 @@ pub view MineList(on.close) {
       <NewMine on.choose={choose(:wild(value))}/>
       <CodeField on.choose={choose(:wild(value))}/>
     </div>
+    <div class="mines recent">
+      for code in game.progress.recent() key code.name() {
+        <Tile id={:wild(code)} on.click={choose(:wild(code))}/>
+      }
+    </div>
   </dialog.Dialog>
+}
+
+view Tile(id: MineId, ...button) {
+  live book = game.progress.logbook(id)
+
+  <button class="plain mine" class.current={id == game.here} ...>
+    <Sketch book={@book}/>
+    <strong>{id.heading()}</strong>
+    <small>
+      if game.progress.best(id) is some(best) {
+        <Scores id={id} best={best}/>
+      } else if id is :wild(_) {
+        found = id.chambers() - @book.missing_gems().size
+        "{found} of {id.chambers()} chambers, {@book.score().with_noun("shove")}"
+      } else {
+        "{id.chambers()} chambers"
+      }
+    </small>
+  </button>
 }
 
 view Sketch(book: Logbook) {
