@@ -5,7 +5,7 @@ main { display: grid; grid-template: minmax(0, 1fr) / minmax(0, 1fr) 21rem; }
 
 /* On a short screen the map gives way, so that the controls stay in view under it. */
 @media (max-width: 66rem) and (orientation: portrait) {
-  main { grid-template: minmax(9rem, min(80vw, 55dvh)) auto auto / minmax(0, 1fr); align-content: start; }
+  main { grid-template: minmax(9rem, min(80vw, 55dvh)) max-content auto / minmax(0, 1fr); align-content: start; }
   .stage { display: contents; }
 }
 

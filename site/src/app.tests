@@ -60,6 +60,11 @@ fn expect_fit(tab: BrowserTab) {
       expect 0.0 <= box.x and box.x + box.width <= F64(width)
       expect 0.0 <= box.y and box.y + box.height <= F64(height)
     }
+
+    notice = tab.bounding_box(css(".notice"))
+    for box in tab.bounding_boxes(css(".notice > *")) {
+      expect notice.y <= box.y and box.y + box.height <= notice.y + notice.height
+    }
   }
 }
 

@@ -3,7 +3,7 @@ import json
 import random
 import test_tabs { css }
 import ./levels { Level }
-import ./playing { enter, open_game, open_with, shove, with_wins_in }
+import ./playing { enter, heading, open_game, open_with, shove, wild, with_wins_in }
 import ./rules/cart { Launch }
 
 with test_tabs
@@ -70,4 +70,27 @@ test "during a ride, Next mine skips a mine that another tab has just finished" 
   expect tab.is_visible("Skip")
   tab.click("Next mine")
   expect tab.texts(css(".level")) == ["3. Pay Dirt"]
+}
+
+test "a wild mine leads to another, and the ending counts only the twelve and offers today's" {
+  var saved = with_wins_in(Level.all[1..])
+  saved.record(wild("M-8"), Launch { strength: 30, ballast: :empty })
+  tab = open_with(saved, address: "/?mine=S-1")
+  expect not tab.is_visible("Another mine")
+  playing.make(tab, playing.way_to_finish(wild("S-1"), 5))
+  expect not tab.is_visible(ending) and not tab.is_visible("Next mine")
+  tab.click("Another mine")
+  expect heading(tab).starts_with("S-") and tab.is_visible("0 shoves") and tab.is_focused("Shove")
+
+  enter(tab, :first_shift)
+  for strength in [10, 24, 50] { shove(tab, strength) }
+  expect tab.is_visible(ending) and not tab.is_visible("Another mine")
+
+  // A test's clock starts at 09:00 on 1 March 2027.
+  expect tab.is_visible("Today's mine: M-60")
+  playing.type_code(tab, "S-1")
+  expect tab.is_visible("Another mine") and not tab.is_visible(ending)
+  enter(tab, :first_shift)
+  tab.click("Today's mine: M-60")
+  expect heading(tab) == "M-60" and tab.is_focused("Shove")
 }

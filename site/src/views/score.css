@@ -25,6 +25,13 @@
   .won > .stars { font-size: 1.3rem; }
 }
 
+/* The ending has too much for one row of a small screen. */
+@media (max-width: 66rem) {
+  .won:has(.offer) { flex-wrap: wrap; gap: 0.15rem 0.6rem; padding: 0.25rem 0.5rem; line-height: 1.25; text-align: center; }
+  .ending { flex: 1 1 9rem; }
+  .offer { min-height: 1.75rem; padding-block: 0; font-size: 0.8rem; }
+}
+
 @media (max-width: 42rem) and (orientation: landscape) {
   .notice { padding-inline: 0.5rem; }
   .won { flex-wrap: wrap; gap: 0.3rem 0.6rem; text-align: center; }

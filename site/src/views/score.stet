@@ -6,6 +6,7 @@ import ../jewels { Jewel }
 import ../levels { Level, advice }
 import ../mine_id { MineId }
 import ./paint { GemShape, Tinted }
+import ./wild_mines { TodaysMine }
 
 const wild_advice = "This is a wild mine. No one ballast reaches every chamber."
 
@@ -48,12 +49,17 @@ view Victory() {
     <strong>"Every chamber visited, in {game.book.score().with_noun("shove")}!"</strong>
     <WildScores/>
   </p>
-  if game.next_level is some(next) {
+  if game.here is :wild(code) {
+    <button class="primary" on.click={enter(:wild(game.new_code(code.size)))}>
+      "Another mine"<Icon name={icons.arrow_right}/>
+    </button>
+  } else if game.next_level is some(next) {
     <button class="primary" on.click={enter(:level(next))}>
       "Next mine"<Icon name={icons.arrow_right}/>
     </button>
-  } else if game.here is :level(_) {
-    <p>"That's all {Level.all.size} mines. The mountain is yours."</p>
+  } else {
+    <p class="ending">"That's all {Level.all.size} mines. The mountain is yours."</p>
+    <TodaysMine class="offer" on.choose={enter(:wild(value))}/>
   }
 }
 
