@@ -1,4 +1,5 @@
 // The page's address, which has the code of a wild mine and nothing for the twelve.
+import browser
 import router
 import ./code { Code }
 
@@ -7,6 +8,8 @@ pub live asked = router.query("mine")
 pub live linked = Code.read(@asked else "")
 
 fn address_of(code: Code) -> Href { "/?mine={code.name()}" }
+
+pub fn link_to(code: Code) -> Text { "{window.origin}{address_of(code)}" }
 
 // Changing mines adds no step to the browser's history.
 pub fn show(code: Code?) {

@@ -14,3 +14,6 @@ main { display: grid; grid-template: minmax(0, 1fr) / minmax(0, 1fr) 21rem; }
 
 /* A Zoom is in shares of the box round the map, so that box mustn't stretch across a wide frame. */
 .viewport :global(:has(> .map)) { width: fit-content; margin-inline: auto; }
+
+/* A toast lies over the map, since its usual corner has the Shove button on a phone. */
+.game :global(.toasts) { --toasts-inset: 5.8rem auto auto 0.4rem; width: fit-content; }

@@ -1,5 +1,7 @@
 import widgets/dialog
+import widgets/toasts
 import widgets/tooltips
+import ./copier { BrowserCopier, Copier }
 import ./keys
 import ./views/map { MineMap }
 import ./views/messages { Messages }
@@ -8,6 +10,8 @@ import ./views/score { Notice }
 import ./views/top_bar { TopBar }
 import ./game
 import ./progress { Progress }
+
+with Copier = BrowserCopier {}
 
 // No control wipes a dial without asking first.
 claim before Progress.start_over(_, _) { dialog.confirm returned true }
@@ -23,6 +27,7 @@ view Page() {
       <Panel/>
     </main>
     <dialog.ConfirmDialog/>
+    <toasts.ToastList/>
     <tooltips.Tooltips/>
   </div>
 }

@@ -1,8 +1,9 @@
 import json
-import test_tabs { BrowserTab, css }
+import test_tabs { BrowserTab, css, wait }
+import ./jewels { jewels_on }
 import ./levels { Level }
 import ./playing { open_game, win }
-import ./rules/cart { all_launches }
+import ./rules/cart { Launch, all_launches }
 
 with test_tabs
 
@@ -120,4 +121,47 @@ test "random clicking, typing and reloading never breaks the page" {
   tab.set_frame_rate(10)
   tab.run_random_steps(80)
   expect tab.count(css(".notch")) == 60
+}
+
+// This has a best score of 10 in L-9999, a first score of 22, and the shoves that are given.
+fn open_wild(shoves: [Launch]) -> BrowserTab {
+  made = shoves.map(one => json.fill(`{"strength":?,"ballast":?}`, one.strength, one.ballast.name))
+  save = `{"attempts":{"L-9999":{"best":10,"first":22,"shoves":[MADE]}}}`
+  tab = open_game(address: "/?mine=L-9999")
+  tab.store(:local, "progress", save.replace("MADE", made.join(",")))
+  tab
+}
+
+test "on any small screen, a wild mine's controls and scores fit, and no message covers them" {
+  set_time_limit(2m)
+  mine = playing.wild("L-9999").mine()
+  misses = all_launches().filter(launch => jewels_on(mine.maze.run(launch).route, mine).is_empty())
+  (shoves, shown) =
+    each((misses[..0], ".scores"), (misses[..], ".hint"), (all_launches()[..], ".won"))
+  tab = open_wild(shoves)
+  tab.visit("/?mine=L-0")
+  expect tab.count(css(shown)) == 1 and tab.count(css(".bad-link")) == 1
+  expect_fit(tab)
+  for (width, height) in screens {
+    tab.resize(width, height)
+    tab.click("Share")
+    wait(1s)
+    for box in tab.bounding_boxes(
+      css("button:not(.messages *, .toast *), .face, .tally, .notice")
+    ) {
+      expect tab.bounding_boxes(css(".bad-link, .toast")).all(message => not box.overlaps(message))
+    }
+
+    wait(4s)
+  }
+}
+
+test "on any small screen, the ways into a wild mine fit across the list" {
+  set_time_limit(2m)
+  tab = open_wild([])
+  playing.type_code(tab, "nonsense")
+  for (width, height) in screens {
+    tab.resize(width, height)
+    expect not tab.overflows_horizontally(css("html, dialog, .mine, .ways-in"))
+  }
 }

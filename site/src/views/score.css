@@ -11,7 +11,7 @@
 .won { background: linear-gradient(90deg, #3a2414, #6b4416, #3a2414); }
 .won strong { font: 700 1.15rem var(--font-heading); }
 .won > .stars { font-size: 1.8rem; animation: celebrate 0.7s cubic-bezier(0.2, 1.8, 0.5, 1); }
-.scores { display: block; font-size: 0.8rem; color: var(--foreground); }
+.scores { display: block; font-size: 0.8rem; line-height: 1.25; color: var(--foreground); }
 
 .stars { color: #ffffff30; line-height: 1; white-space: nowrap; }
 .earned { color: #ffd23f; }
@@ -25,10 +25,11 @@
   .won > .stars { font-size: 1.3rem; }
 }
 
-/* The ending has too much for one row of a small screen. */
+/* The ending, or a wild mine's win, has too much for one row of a small screen. */
 @media (max-width: 66rem) {
+  .notice:has(.scores) { padding-block: 0.25rem; line-height: 1.25; }
   .won:has(.offer) { flex-wrap: wrap; gap: 0.15rem 0.6rem; padding: 0.25rem 0.5rem; line-height: 1.25; text-align: center; }
-  .ending { flex: 1 1 9rem; }
+  .more { flex: 1 1 9rem; }
   .offer { min-height: 1.75rem; padding-block: 0; font-size: 0.8rem; }
 }
 

@@ -45,12 +45,10 @@ pub view Notice() {
 
 view Victory() {
   <Stars count={game.here.stars(game.book.score())}/>
-  <p>
-    <strong>"Every chamber visited, in {game.book.score().with_noun("shove")}!"</strong>
-    <WildScores/>
-  </p>
+  <p><strong>"Every chamber visited, in {game.book.score().with_noun("shove")}!"</strong></p>
   if game.here is :wild(code) {
-    <button class="primary" on.click={enter(:wild(game.new_code(code.size)))}>
+    <p class="more"><WildScores/></p>
+    <button class="primary offer" on.click={enter(:wild(game.new_code(code.size)))}>
       "Another mine"<Icon name={icons.arrow_right}/>
     </button>
   } else if game.next_level is some(next) {
@@ -58,7 +56,7 @@ view Victory() {
       "Next mine"<Icon name={icons.arrow_right}/>
     </button>
   } else {
-    <p class="ending">"That's all {Level.all.size} mines. The mountain is yours."</p>
+    <p class="more">"That's all {Level.all.size} mines. The mountain is yours."</p>
     <TodaysMine class="offer" on.choose={enter(:wild(value))}/>
   }
 }

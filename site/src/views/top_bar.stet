@@ -5,6 +5,7 @@ import ../sound
 import ./help { Help }
 import ./mine_list { MineList }
 import ./score { Tally }
+import ./share_button { ShareButton }
 
 pub view TopBar() {
   var is_choosing_mine = false
@@ -19,6 +20,7 @@ pub view TopBar() {
     </button>
     <div class="score"><Tally/></div>
     <div class="tools">
+      if game.here is :wild(code) { <ShareButton code={code}/> }
       <button
         class="ghost icon"
         aria-label="Start over"

@@ -7,3 +7,7 @@ label { font: inherit; }
 input { flex: 1; width: 5rem; min-width: 0; }
 p { flex-basis: 100%; margin: 0; font-size: 0.85rem; }
 p:empty { display: none; }
+
+@media (max-width: 25rem) {
+  .new-mine span { flex-basis: 100%; }
+}
