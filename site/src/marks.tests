@@ -98,6 +98,18 @@ test "the rows stay where they are as each is chosen" {
   }
 }
 
+test "at 1280 by 800, the whole dial stays in view when the last row is chosen" {
+  tab = open_after(:mother_lode, [51, 46, 30, 21, 18, 17, 11, 3, 1])
+  tab.resize(1280, 800)
+  tab.click("Notches 51–52: Amber")
+  expect tab.value("Strength") == "51"
+  top = tab.bounding_box(css(".panel")).y
+  for part in [css(".dial"), css("#shove"), "Notches 51–52: Amber"] {
+    box = tab.bounding_box(part)
+    expect top <= box.y and box.y + box.height <= 800.0
+  }
+}
+
 test "a divider is drawn between its two notches" {
   tab = open_after(:first_shift, [24, 30, 36])
 

@@ -2,9 +2,13 @@
 .settings { display: grid; gap: 0.4rem; }
 .shove { flex: none; min-height: 3rem; font-size: 1.15rem; font-weight: 700; }
 
+/* The report and the list scroll under the controls, wherever there's room for that. */
+.findings { flex: 1 0 9rem; margin: 0 -1.1rem -0.9rem; padding: 0 1.1rem 0.3rem; overflow-y: auto; }
+
 @media (max-width: 66rem) and (orientation: portrait), (max-height: 32rem) {
   .panel { gap: 0.6rem; padding: 0.5rem 0.7rem; }
   .settings { grid-template-columns: minmax(0, 20rem) minmax(7.5rem, 1fr); align-items: end; }
+  .findings { flex: initial; margin: 0; padding: 0; overflow-y: visible; }
 }
 
 @media (max-width: 66rem) and (orientation: portrait) {
