@@ -83,3 +83,16 @@ test "the twelve have no first score, and nothing to share" {
   tab.click(css(".level"))
   expect tab.texts(css(".mine-first_shift small")) == ["★★★ 3 shoves"]
 }
+
+test "the help explains wild mines, and starting one over says what happens to its first score" {
+  tab = open_game(address: "/?mine=S-1")
+  tab.click("Help")
+  for term in ["Wild mines", "First score", "Share"] {
+    expect tab.texts(css(".legend dt")).has(term)
+  }
+
+  tab.click("Close")
+  playing.shove(tab, 30)
+  tab.click("Start over")
+  expect tab.has_text(css("dialog"), "No shove is taken off your first score.")
+}

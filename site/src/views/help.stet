@@ -44,6 +44,16 @@ pub view Help(on.close) {
       </dd>
       <dt>"Stars"</dt>
       <dd>"Finish a mine within par to earn all three."</dd>
+      <dt>"Wild mines"</dt>
+      <dd>
+        "Below the twelve in the list of mines, there's one for today, and as many new ones as you like. A code such as M-42 is the same mine for everyone. S has 5 chambers, M has 7 and L has 9."
+      </dd>
+      <dt>"First score"</dt>
+      <dd>
+        "In a wild mine, this is all your shoves up to your first finish, even those that starting over wiped. It never changes after that."
+      </dd>
+      <dt>"Share"</dt>
+      <dd>"This copies a wild mine's link, with your first score if you have one. It gives away no launch."</dd>
     </dl>
     <shortcuts.Sheet class="wide-only" commands={keys.commands}/>
   </dialog.Dialog>

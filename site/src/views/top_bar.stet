@@ -48,7 +48,8 @@ pub view TopBar() {
 }
 
 fn start_over() {
-  detail = "The dial's colors are wiped and the chambers go dark. Your best score is kept."
+  var detail = "The dial's colors are wiped and the chambers go dark. Your best score is kept."
+  if game.here is :wild(_) { detail.add(" No shove is taken off your first score.") }
   if await dialog.confirm("Start this mine over?", detail: detail, accept: "Wipe the dial") {
     game.start_over()
   }
