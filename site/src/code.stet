@@ -15,7 +15,11 @@ pub data Code { size: MineSize, number: Number }
 pub fn Code.name(self) -> Text { "{@size.letter}-{@number}" }
 
 pub fn all_codes(size: MineSize) -> List<Code> {
-  List.filled_by(last_number, i => Code { size, number: i + 1 })
+  claim every code: Code { result.has(code) == (code.size == size) }
+
+  codes = List.filled_by(last_number, i => Code { size, number: i + 1 })
+  prove every code: Code { code.size != size or codes[code.number - 1] == code }
+  codes
 }
 
 // Case, spaces and leading zeros don't matter, and the hyphen is optional.

@@ -14,6 +14,13 @@ pub fn MineId.name(self) -> Text {
   }
 }
 
+// No two mines share an entry in the save.
+pub proof fn names_differ() {
+  claim every one: MineId {
+    every other: MineId { one == other or one.name() != other.name() }
+  }
+}
+
 pub fn MineId.from_name(name: Str) -> MineId? {
   if Level.from_name(name) is some(level) { return :level(level) }
   code = try Code.read(name)

@@ -3,7 +3,7 @@
 import json { Json }
 import ./code { Code, MineSize, all_codes }
 import ./levels { Level }
-import ./mine_id { MineId }
+import ./mine_id { MineId, names_differ }
 import ./rules/cart { Launch }
 import ./rules/logbook { Logbook, is_log_of, is_replay, logs_score_alike }
 
@@ -109,9 +109,15 @@ fn Progress.of_entries(entries: Map<Text, List<Text>>) -> Progress {
   // Each mine gets just what its own entry holds, whatever the other entries are.
   claim every id: MineId {
     if entries.get(id.name()) is some(texts) and read_entry(texts) is some(attempt) {
-      result.shoves(id) == attempt.shoves and result.best(id) == attempt.best
+      result.shoves(id) == attempt.shoves
+        and result.best(id) == attempt.best
+        and result.first(id) == attempt.first
+        and result.wiped(id) == attempt.wiped
     } else {
-      result.shoves(id).is_empty() and result.best(id) is none
+      result.shoves(id).is_empty()
+        and result.best(id) is none
+        and result.first(id) is none
+        and result.wiped(id) == 0
     }
   }
 
@@ -194,6 +200,12 @@ pub fn Progress.recent(self) -> List<Code> {
 
 // "New mine" picks among these.
 pub fn Progress.new_codes(self, size: MineSize) -> List<Code> {
+  spec is_all_played = every code: Code { code.size != size or @has_progress(code) }
+  claim not result.is_empty()
+  claim every code: Code {
+    result.has(code) == (code.size == size and (is_all_played or not @has_progress(code)))
+  }
+
   unplayed = all_codes(size).filter(code => not @has_progress(code))
   if unplayed.is_empty() { all_codes(size) } else { unplayed }
 }
@@ -225,21 +237,24 @@ pub fn Progress.was_all_lost(self) -> Bool {
 
 pub fn Progress.dismiss_damage(edit self, id: MineId) {
   claim every other: MineId {
-    @shoves(other) == old @shoves(other)
-      and @best(other) == old @best(other)
+    is_unchanged(other, old self, self)
       and @was_damaged(other) == (other != id and old @was_damaged(other))
   }
 
+  proof names_differ()
   if edit @attempts.get(id.name()) is some(attempt) { attempt.was_damaged = false }
   @was_unreadable = false
 }
 
+spec fn is_unchanged(id: MineId, before: Progress, now: Progress) -> Bool {
+  now.shoves(id) == before.shoves(id)
+    and now.best(id) == before.best(id)
+    and now.first(id) == before.first(id)
+    and now.wiped(id) == before.wiped(id)
+}
+
 spec fn changes_only(id: MineId, before: Progress, now: Progress) -> Bool {
-  every other: MineId {
-    if other != id {
-      now.shoves(other) == before.shoves(other) and now.best(other) == before.best(other)
-    }
-  }
+  every other: MineId { other == id or is_unchanged(other, before, now) }
 }
 
 pub fn Progress.record(edit self, id: MineId, launch: Launch) {
@@ -257,6 +272,17 @@ pub fn Progress.record(edit self, id: MineId, launch: Launch) {
     }
   }
 
+  // A first score is set by a wild mine's first finish, to that score and all the wiped shoves.
+  claim @wiped(id) == old @wiped(id)
+  claim if @logbook(id) returns shown {
+    if id is :wild(_) and old @first(id) is none and shown.is_complete() and not is_free {
+      @first(id) == @wiped(id) + shown.score()
+    } else {
+      @first(id) == old @first(id)
+    }
+  }
+
+  proof names_differ()
   var book = @logbook(id)
   if book.knows(launch) { return }
   book.record(launch)
@@ -277,9 +303,18 @@ pub fn Progress.record(edit self, id: MineId, launch: Launch) {
 }
 
 pub fn Progress.start_over(edit self, id: MineId) {
-  claim every other: MineId { @best(other) == old @best(other) }
+  claim every other: MineId {
+    @best(other) == old @best(other) and @first(other) == old @first(other)
+  }
+
   claim @shoves(id).is_empty() and changes_only(id, old self, self)
 
+  // Every shove that was on show still counts toward a first score that's yet to be set.
+  claim if id is :wild(_) and @first(id) is none and (old self).logbook(id) returns shown {
+    @wiped(id) == old @wiped(id) + shown.score()
+  }
+
+  proof names_differ()
   score = @logbook(id).score()
   if edit @attempts.get(id.name()) is some(attempt) {
     if id is :wild(_) and attempt.first is none { attempt.wiped += score }

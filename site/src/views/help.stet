@@ -53,7 +53,9 @@ pub view Help(on.close) {
         "In a wild mine, this is all your shoves up to your first finish, even those that starting over wiped. It never changes after that."
       </dd>
       <dt>"Share"</dt>
-      <dd>"This copies a wild mine's link, with your first score if you have one. It gives away no launch."</dd>
+      <dd>
+        "This copies a wild mine's link, with your first score if you have one. It gives away no launch."
+      </dd>
     </dl>
     <shortcuts.Sheet class="wide-only" commands={keys.commands}/>
   </dialog.Dialog>
