@@ -241,7 +241,6 @@ pub fn Progress.dismiss_damage(edit self, id: MineId) {
       and @was_damaged(other) == (other != id and old @was_damaged(other))
   }
 
-  proof names_differ()
   if edit @attempts.get(id.name()) is some(attempt) { attempt.was_damaged = false }
   @was_unreadable = false
 }
