@@ -87,7 +87,10 @@ test "on any small screen, the map, the notice and every control fit without scr
 
 test "on any small screen, the longest list takes no room from the map, and its end can be reached" {
   set_time_limit(2m)
-  tab = playing.open_saved(:bat_hollow, all_launches().filter(launch => launch.ballast == :sand))
+  tab = playing.open_saved(
+    :level(:bat_hollow),
+    all_launches().filter(launch => launch.ballast == :sand),
+  )
   for (width, height) in screens {
     tab.resize(width, height)
     playing.load(tab, :empty)

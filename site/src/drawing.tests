@@ -5,6 +5,7 @@ import test_tabs { BrowserTab, css }
 import ./eyesight { on_screen }
 import ./jewels { jewel_in, route_color }
 import ./levels { Level }
+import ./mine_id { MineId }
 import ./playing { load, open_saved }
 import ./rules/cart { Ballast, Launch, notches }
 import ./rules/logbook { Logbook }
@@ -35,16 +36,23 @@ fn Way.strongest(self) -> Int { @strengths[@strengths.size - 1] }
 
 fn Way.launch(self) -> Launch { Launch { strength: @strongest(), ballast: @ballast } }
 
+// "Every mine" here is the twelve and a wild one of each size. The page digs its own, in
+// JavaScript.
+fn mines() -> List<MineId> {
+  Level.all.map(level => MineId.level(level))
+    + ["S-1", "M-8", "L-9999"].map(name => playing.wild(name))
+}
+
 test "in every mine, a notch that's been found shows its real route, and a dark one shows nothing" {
   set_time_limit(5m)
-  (level, half) = (Level.all[each(0..Level.all.size)], each(0, 1))
-  mine = level.mine()
+  (id, half) = (mines()[each(0..mines().size)], each(0, 1))
+  mine = id.mine()
   ways = all_ways(mine.maze)
 
   // Every other way has been found, so that each one's neighbors are dark.
   var found = List<Way>()
   for i in half..ways.size by 2 { found.push(ways[i]) }
-  tab = open_saved(level, found.reversed().map(way => way.launch()))
+  tab = open_saved(id, found.reversed().map(way => way.launch()))
   for ballast in Ballast.all {
     load(tab, ballast)
     expect_ranges(tab, ballast, found)
@@ -164,11 +172,11 @@ fn rounds_alike(one: colors.Color, other: colors.Color) -> Bool {
 
 test "in every mine, a route's notches, strip, row and ribbon all have the route's color" {
   set_time_limit(5m)
-  level = Level.all[each(0..Level.all.size)]
-  ways = all_ways(level.mine().maze)
+  id = mines()[each(0..mines().size)]
+  ways = all_ways(id.mine().maze)
   shoves = ways.reversed().map(way => way.launch())
-  book = Logbook(level.mine(), shoves: shoves)
-  tab = open_saved(level, shoves)
+  book = Logbook(id.mine(), shoves: shoves)
+  tab = open_saved(id, shoves)
   for way in ways {
     if way.weakest() == 1 { load(tab, way.ballast) }
     tab.type("Strength", "{way.weakest()}")
@@ -181,9 +189,9 @@ test "in every mine, a route's notches, strip, row and ribbon all have the route
 
 test "in every mine, each sign, heap and chamber is labeled where the rules have it" {
   set_time_limit(2m)
-  level = Level.all[each(0..Level.all.size)]
-  mine = level.mine()
-  tab = open_saved(level, [])
+  id = mines()[each(0..mines().size)]
+  mine = id.mine()
+  tab = open_saved(id, [])
   for at, place in mine.maze.places {
     label: Text = match place.feature {
       :rail(_) => ""
@@ -204,8 +212,8 @@ test "in every mine, each sign, heap and chamber is labeled where the rules have
 
 test "in every mine, the marks and the list show just the known ranges of their own ballast" {
   set_time_limit(5m)
-  (level, skipped) = (Level.all[each(0..Level.all.size)], each(0..3))
-  mine = level.mine()
+  (id, skipped) = (mines()[each(0..mines().size)], each(0..3))
+  mine = id.mine()
 
   // Every third way is left dark, so some known ranges touch, and some lie beside dark ones.
   var found = List<Way>()
@@ -213,7 +221,7 @@ test "in every mine, the marks and the list show just the known ranges of their 
     if i % 3 != skipped { found.push(way) }
   }
 
-  tab = open_saved(level, found.reversed().map(way => way.launch()))
+  tab = open_saved(id, found.reversed().map(way => way.launch()))
   for ballast in Ballast.all {
     ways = found.filter(way => way.ballast == ballast)
     stalls = ways

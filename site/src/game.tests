@@ -106,7 +106,7 @@ test "every shove counts however its ride ends, and doesn't show until then" {
   set_time_limit(2m)
   ending = Ending.all[each(0..Ending.all.size)]
   earlier = [10, 50].map(strength => Launch { strength, ballast: :empty })
-  tab = playing.open_saved(:first_shift, earlier)
+  tab = playing.open_saved(:level(:first_shift), earlier)
   tab.set_frame_rate(10)
 
   // These are a replay, a miss and a win.

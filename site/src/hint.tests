@@ -1,6 +1,8 @@
+import ./code { MineSize, all_codes }
 import ./jewels { jewels_on }
 import ./levels { Level }
 import ./rules/cart { all_launches }
+import ./wild { dig_wild }
 
 fn names_reached(launch: Launch, book: Logbook) -> List<Text> {
   jewels_on(book.mine.maze.run(launch).route, book.mine).map(jewel => "{jewel.label}")
@@ -13,8 +15,9 @@ fn after_shove(take book: Logbook, launch: Launch) -> Logbook {
 
 test "in every mine, doing what a hint's words say finds the jewel that they name" {
   var ballasts_named = Set<Text>()
-  for level in Level.all {
-    var book = Logbook(level.mine())
+  wild = MineSize.all.flat_map(size => all_codes(size)[..3].map(code => dig_wild(code)))
+  for mine in Level.all.map(level => level.mine()) + wild {
+    var book = Logbook(mine)
     while not book.is_complete() {
       // This player misses in every way that there is, before each find.
       missing = book.missing_gems()

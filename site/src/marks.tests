@@ -88,7 +88,7 @@ test "a row can be chosen by the keyboard, and keeps the focus" {
 
 test "the rows stay where they are as each is chosen" {
   set_time_limit(2m)
-  tab = playing.open_saved(:needles_eye, all_launches())
+  tab = playing.open_saved(:level(:needles_eye), all_launches())
   (width, height) = each((1280, 1100), (320, 1300))
   tab.resize(width, height)
   top = tab.bounding_box(css(".ranges")).y

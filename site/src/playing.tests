@@ -26,12 +26,12 @@ pub fn open_game(address: Str = "/", browser: Str = "tab") -> BrowserTab {
 }
 
 // This is much quicker than making the shoves.
-pub fn open_saved(level: Level, shoves: [Launch]) -> BrowserTab {
+pub fn open_saved(id: MineId, shoves: [Launch]) -> BrowserTab {
   var saved = Progress()
-  for launch in shoves { saved.record(:level(level), launch) }
+  for launch in shoves { saved.record(id, launch) }
   tab = open_game()
   tab.store(:local, "progress", json.encode(saved))
-  tab.store(:local, "level", json.encode(level.name))
+  tab.store(:local, "level", json.encode(id.name()))
   tab.reload()
   tab
 }
