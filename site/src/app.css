@@ -17,3 +17,6 @@ main { display: grid; grid-template: minmax(0, 1fr) / minmax(0, 1fr) 21rem; }
 
 /* A toast lies over the map, since its usual corner has the Shove button on a phone. */
 .game :global(.toasts) { --toasts-inset: 5.8rem auto auto 0.4rem; width: fit-content; }
+@media (orientation: landscape) {
+  .game :global(.toasts) { --toasts-inset: 3rem 21.4rem auto auto; }
+}
