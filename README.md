@@ -6,6 +6,7 @@ Turn the dial to a strength, pick a ballast, and press **Shove**. After the run,
 
     stet run --watch    # serves the page, and prints its address
     stet test           # some of the tests need Chromium
+    stet test --scripts # also times the built site
     stet prove
     stet release        # writes the site to site/dist
 
@@ -67,7 +68,7 @@ It's written in Stet, whose pages are experimental. This one has only been tried
 
 ### Proved
 
-Those about mazes hold for any maze, and not just these twelve.
+Those about mazes hold for any maze, and not just these twelve. Those about scores and saves hold for wild mines too.
 
 - A strength is a whole notch from 1 to 60.
 - The range that's recorded for a shove holds every notch that takes the same route with that ballast, and no other. Such notches always form one unbroken range, and no notch is in two.
@@ -82,9 +83,11 @@ Those about mazes hold for any maze, and not just these twelve.
 - A mine is complete just when the recorded routes visit all of its chambers.
 - The score counts shoves up to the one that completed the mine. Stalls count, but replays and shoves after the finish don't.
 - No move in the game loses a best score or makes it worse. A new shove changes it only in a mine that's then complete, and leaves it the lower of itself and that mine's score.
-- A replay changes nothing in the save. Any other shove is added to its own mine's. Starting over wipes that mine's shoves and keeps its best score. Neither touches another mine.
-- Neither way of reading a save gives a best score under 1. Once a damaged save has been split into its entries, each mine gets just the shoves and best score in its own entry, or none if that one is damaged, whatever the others hold. Splitting it, and telling what's damaged, are only tested.
-- Dismissing the message about damage changes no mine's shoves or best score.
+- A replay changes nothing in the save. Any other shove is added to its own mine's. Starting over wipes that mine's shoves and keeps its best score. Neither touches another mine's shoves or scores, and no two mines share an entry in the save.
+- No move changes a first score once it's set, or lowers the count of wiped shoves. Until it's set, starting over adds the shoves on show to that count. The shove that first completes a wild mine sets it to that count plus the mine's score, and no other shove sets one.
+- The codes that "New mine" picks among are just those of its size with no progress, or all of that size if there are none. What counts as progress, and the pick itself, are only tested.
+- Neither way of reading a save gives a best or first score under 1. Once a damaged save has been split into its entries, each mine gets just the shoves and scores in its own entry, or none if that one is damaged, whatever the others hold. Splitting it, and telling what's damaged, are only tested.
+- Dismissing the message about damage changes no mine's shoves or scores.
 - The mine that's picked for "Next mine" is never a finished one, and no unfinished one is skipped on the way to it. There's none just when all the other mines are finished.
 - There's a hint just when the mine is unfinished and the last three shoves found no new chamber. It's for a chamber that hasn't been visited, and its ballast and ten notches hold an untried launch that gets there.
 - The page starts a mine over only after the player has said yes. This one rests on Stet's experimental model of a page.
@@ -93,28 +96,32 @@ Those about mazes hold for any maze, and not just these twelve.
 
 - They are about values. None says what's drawn, how a hint is worded, or that the page hands the right mine and launch to the rules.
 - They take the constants in rules/cart.stet as given, and the claims there restate its formulas. The numbers are tested against answers that were worked out separately. Which places count as chambers, and a hint's three shoves and ten notches, are also taken as given, and tested.
-- Those on the save cover reading it, a shove and starting over. They don't cover the browser's storage, or stop new code from replacing the whole save. If shoves are made in two tabs within a few milliseconds, one may be lost.
+- Those on the save cover reading it, a shove and starting over. They don't cover the browser's storage, or stop new code from replacing the whole save. If shoves are made in two tabs within a few milliseconds, one may be lost. A tab that still runs a version from before wild mines drops their first scores when it saves.
 
 ### Checked as it runs
 
-Each of these would be a panic, and the tests show that none happens in the twelve mines.
+Each of these would be a panic, and the tests show that none happens in the twelve mines, or for any code.
 
 - Each time a mine is made, its maze is checked as above.
+- A wild mine's fairness is checked each time that it's dug. The digger tries mazes until one passes, and gives up after 20,000.
 - A mine has at most ten chambers, four routes that end in any one of them, and seven that stall, since there are no more colors.
 
 ### Only tested
 
-- All that's drawn and written. For every notch of every ballast in every mine, drawing.tests compares the dial, the strip, the ribbon, the speed tags and the headline with a real run. It also reads back each range's color, dividers, stripes and row in the list, and each mine's signs and arrows. It reads the markup, and not pixels. The cart's animation is checked against its route for every launch in every mine.
+- All 29,997 codes are dug, and each mine is judged fair from its 180 runs, without the digger's own check. No two are alike, and their layouts and routes still have the fingerprints in wild.tests. Those tests run as native code. `stet test --js site/src/wild.tests` runs them on the page's JavaScript, which gave the same fingerprints.
+- In Chromium, the code of each size that takes longest to dig opens within a second, and 500 saved wild mines add under a tenth of a second to opening, a shove or the list. On the machine that it was written on, those were 0.2 and 0.04 seconds. No phone has been timed.
+- Reading a code, today's code, the address, the ten listed wild mines, and what "Share" copies.
+- All that's drawn and written. For every notch of every ballast in the twelve and in a wild mine of each size, drawing.tests compares the dial, the strip, the ribbon, the speed tags and the headline with a real run. It also reads back each range's color, dividers, stripes and row in the list, and each mine's signs and arrows. It reads the markup, and not pixels. The cart's animation is checked against its route for every launch in the twelve and in sixty wild mines.
 - The bright ribbon jumps and stalls just where the chosen notch's cart does. A faint one has the shape of its range's middle notch.
-- A route has the hue of the chamber that it ends in, or is a warm or a cool gray if it stalls, and keeps its color as others are found. In each mine, different routes' colors are at least 0.08 apart in Oklab, about four times the least that can be noticed, and at least 0.25 from an untried notch. That's for full color vision, and ribbons that aren't chosen are fainter. No color-blind player has tried the marks.
-- Doing what a hint's words say finds the jewel that they name, in every mine.
-- Each mine's layout, routes and par are still the ones in surveys.txt.
+- A route has the hue of the chamber that it ends in, or is a warm or a cool gray if it stalls, and keeps its color as others are found. In each mine, wild ones included, different routes' colors are at least 0.08 apart in Oklab, about four times the least that can be noticed, and at least 0.25 from an untried notch. That's for full color vision, and ribbons that aren't chosen are fainter. No color-blind player has tried the marks.
+- Doing what a hint's words say finds the jewel that they name, in the twelve and in nine wild mines.
+- The twelve's layouts, routes and pars are still the ones in surveys.txt.
 - Par is one and a half shoves for each chamber, rounded down. It earns three stars, up to one more shove for each chamber earns two, and any finish earns one.
 - The map, the notice and every control fit without scrolling on fifteen phone and tablet screens, from 320 by 568 up. The report and the list may run on below them, and the list stays put as its rows are chosen.
 - A phone's view moves in for a ride, and any view that's zoomed in keeps the cart in sight, in a tall frame or a wide one.
 - Changing the controls or the mine during a ride skips to its end.
 - Progress is saved in the browser, and shared between its tabs. A shove is saved as soon as it's made, so it counts even if the page is reloaded or closed during its ride. The tab that it's made in shows the result only when the ride is over.
-- Each of twenty kinds of damage costs just the mines that it's in, through a shove and a reload, and the old text is kept aside. The message names just those mines, and goes from every tab once it's dismissed. It lies over the top of the map, and covers no control.
+- Each of twenty-four kinds of damage costs just the mines that it's in, through a shove and a reload, and the old text is kept aside. The message names just those mines, and goes from every tab once it's dismissed. It lies over the top of the map, and covers no control.
 - The sounds play without an error, and the fanfare comes just when the cart rolls into the last chamber. Nobody has listened to them.
 
 ## The code
@@ -125,11 +132,13 @@ It's all in site/src.
 |-|-|
 | rules/ | The cart, the maze, ranges, gems and the logbook, with their proofs |
 | digging/, levels.stet | The mines, which are dug from fixed seeds when the page is built |
+| code.stet, wild.stet, mine_id.stet | Codes, the wild mines that the page digs from them, and what any mine is known by |
 | shapes/ | The geometry of rails, rock, rides and the dial |
-| game.stet, progress.stet | The page's state, and what's saved |
+| game.stet, address.stet, progress.stet | The page's state, its address, and what's saved |
+| share.stet, copier.stet | What "Share" copies, and the clipboard |
 | hint.stet, jewels.stet, story.stet | Hints, the routes' colors, and the words for a run |
 | views/ | The map and the controls, each with its styles |
 
-A change to digging/ or to the physics can dig different mines, which would then lie under players' saved shoves and best scores. surveys.tests fails if that happens, and says what to do. The page tests know the first mine's answers, which are listed in playing.tests.
+A change to digging/ or to the physics can dig different mines, which would then lie under players' saved shoves and best scores. surveys.tests and wild.tests fail if that happens, and say what to do. The page tests know the first mine's answers, which are listed in playing.tests.
 
-The page uses Stet's look, icons, dialogs, tooltips and shortcuts, and extra/zoomable for the map. It leaves out widgets/toasts, since a hint, a win or the message about damage should stay in view and not cover the controls or the list of mines, widgets/tabs, since twelve mines with their sketches don't fit in a row, and extra/data_table, since the list of ranges is one column of buttons in a fixed order.
+The page uses Stet's look, icons, dialogs, tooltips and shortcuts, a toast for "Share", and extra/zoomable for the map. A hint, a win and the messages about damage and bad links aren't toasts, since they should stay in view and not cover the controls or the list of mines. It leaves out widgets/tabs, since twelve mines with their sketches don't fit in a row, and extra/data_table, since the list of ranges is one column of buttons in a fixed order.
