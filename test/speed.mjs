@@ -3,6 +3,7 @@
 // A page test can't, since its clock is simulated. Each time is the least of five, so that a busy
 // machine doesn't fail it.
 import { spawn } from "node:child_process";
+import { once } from "node:events";
 import { existsSync, mkdtempSync, readFileSync, rmSync } from "node:fs";
 import { createServer } from "node:http";
 import { tmpdir } from "node:os";
@@ -19,12 +20,22 @@ const server = createServer((request, response) => {
   const file = join(process.env.SITE, path === "/" ? "index.html" : path);
   if (!existsSync(file)) return response.writeHead(404).end();
   response.writeHead(200, { "content-type": types[extname(file)] ?? "" }).end(readFileSync(file));
-}).listen(process.env.PORT, "127.0.0.1");
+}).listen(0, "127.0.0.1");
+await once(server, "listening");
+const origin = `http://127.0.0.1:${server.address().port}`;
 
 const profile = mkdtempSync(join(tmpdir(), "speed-"));
 const flags = ["--headless", "--remote-debugging-pipe", `--user-data-dir=${profile}`];
 if (process.getuid() === 0) flags.push("--no-sandbox"); // Root can't have Chromium's sandbox.
-const chromium = spawn("chromium", flags, { stdio: ["ignore", "ignore", "ignore", "pipe", "pipe"] });
+const stdio = ["ignore", "ignore", "pipe", "pipe", "pipe"];
+const chromium = spawn("chromium", flags, { stdio, timeout: 240_000 });
+
+let complaints = "", isDone = false;
+chromium.stderr.on("data", (text) => (complaints += text));
+chromium.on("exit", () => {
+  rmSync(profile, { recursive: true, force: true, maxRetries: 5 });
+  if (!isDone) throw new Error(`Chromium ended early or ran out of time:\n${complaints}`);
+});
 
 const waiting = new Map();
 let unread = "", lastId = 0;
@@ -64,7 +75,7 @@ const drawn = (selector, start) => `
 
 async function open(code) {
   const loaded = next("Page.loadEventFired");
-  await send("Page.navigate", { url: `${process.env.URL}/?mine=${code}` }, sessionId);
+  await send("Page.navigate", { url: `${origin}/?mine=${code}` }, sessionId);
   await loaded;
   return run(drawn(".chamber", 0));
 }
@@ -108,6 +119,6 @@ try {
 } finally {
   server.close();
   server.closeAllConnections();
-  chromium.on("exit", () => rmSync(profile, { recursive: true, force: true, maxRetries: 5 }));
+  isDone = true;
   send("Browser.close");
 }
