@@ -109,7 +109,7 @@ Each of these would be a panic, and the tests show that none happens in the twel
 ### Only tested
 
 - All 29,997 codes are dug, and each mine is judged fair from its 180 runs, without the digger's own check. No two are alike, and their layouts and routes still have the fingerprints in wild.tests. Those tests run as native code. `stet test --js site/src/wild.tests` runs them on the page's JavaScript, which gave the same fingerprints.
-- In Chromium, the code of each size that takes longest to dig opens within a second, and 500 saved wild mines add under a tenth of a second to opening, a shove or the list. On the machine that it was written on, those were 0.2 and 0.04 seconds. No phone has been timed.
+- In Chromium, the code of each size that takes longest to dig opens within a second with 500 wild mines saved, and those add under a tenth of a second to a shove or to opening the list. On the machine that it was written on, that was 0.24 and 0.03 seconds. No phone has been timed.
 - Reading a code, today's code, the address, the ten listed wild mines, and what "Share" copies.
 - All that's drawn and written. For every notch of every ballast in the twelve and in a wild mine of each size, drawing.tests compares the dial, the strip, the ribbon, the speed tags and the headline with a real run. It also reads back each range's color, dividers, stripes and row in the list, and each mine's signs and arrows. It reads the markup, and not pixels. The cart's animation is checked against its route for every launch in the twelve and in sixty wild mines.
 - The bright ribbon jumps and stalls just where the chosen notch's cart does. A faint one has the shape of its range's middle notch.

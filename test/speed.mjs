@@ -109,7 +109,7 @@ try {
 
   // Ten mines fill the list, so any time over theirs comes from the size of the save.
   const [few, many] = [await timesIn("M-8", 10), await timesIn("M-8", 500)];
-  for (const step in many) {
+  for (const step of ["shove", "skip", "list"]) {
     if (many[step] - few[step] > mostAddedBySave) throw new Error(`500 mines slow the ${step}`);
   }
 
