@@ -52,6 +52,7 @@ test "a bad code opens the mine last entered, with a message that can be dismiss
 }
 
 test "two tabs that ride at once in wild mines both keep their shoves" {
+  set_time_limit(2m)
   (one, same) = (open_game(address: "/?mine=S-1"), open_game(address: "/?mine=S-1"))
   other = open_game(address: "/?mine=M-1")
   load(same, :iron)

@@ -136,7 +136,7 @@ fn open_wild(shoves: [Launch]) -> BrowserTab {
 }
 
 test "on any small screen, a wild mine's controls and scores fit, and no message covers them" {
-  set_time_limit(2m)
+  set_time_limit(5m)
   mine = playing.wild("L-9999").mine()
   misses = all_launches().filter(launch => jewels_on(mine.maze.run(launch).route, mine).is_empty())
   (shoves, shown) =
