@@ -42,6 +42,19 @@ It's written in Stet, whose pages are experimental. This one has only been tried
 
     The Cart Chooses M-42: 9 shoves, par 10 ★★★
 
+## Miles per hour
+
+**The switch beside Shove chooses km/h or mph** for every speed on the page: the signs, their tags, the dial, the speedometer and the report. Weights stay in kilograms.
+
+- It changes only what's written, and never a mine, a route, a range, a hint or a score. It takes effect at once, costs no shove, doesn't move the dial, and lets a ride roll on.
+- The game starts in km/h. The choice is for every mine, is kept in the browser under `unit`, and reaches its other tabs. It's in no link, and "Share" doesn't copy it. If it can't be read, the game uses km/h and says nothing.
+
+**Numbers in mph are whole, and less than 1 mph from the truth.** A mile is 1.609344 km.
+
+- A sign rounds up, and has that number on the map, in its tag and in the report.
+- A cart's speed rounds down, unless the cart is fast enough for the sign that it's at and would then read under it. There it shows the sign's number. So the numbers always agree with the way that the cart goes, and no tag says "17 < 17" or "17 ≥ 18".
+- An mph is coarser than a km/h, so two signs that differ by 1 km/h may have the same number.
+
 ## Saves, the ending and the dial's marks
 
 **Damage costs only the mine that it's in.**
