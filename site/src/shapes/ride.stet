@@ -1,6 +1,6 @@
 // Turns a run into something to watch. The route is already settled, and nothing here can change
 // it: this only fills in where the cart is between one place and the next.
-import ../rules/cart { Cart }
+import ../rules/cart { Cart, Speed, steps_per_kmh }
 import ../rules/maze { Leg, Maze, Place, Run }
 import ./point { Point, eased, mix }
 import ./track { Track, lip, position, ramp_slope }
@@ -10,13 +10,17 @@ const poses_per_leg = 24
 pub data Pose {
   at: Point,
   angle: F64 = 0.0,
-  kmh: Int = 0,
+  speed: Speed = 0,
+  // The speedometer has to agree with the sign at the nearest place, if that has one.
+  threshold: Int? = none,
   weight: Int,
   is_airborne: Bool = false,
   // This is how many legs of the route are behind the cart.
   legs_done: Int = 0,
   seconds: F64 = 0.0,
 }
+
+pub fn Pose.kmh(self) -> Int { @speed / steps_per_kmh }
 
 pub type Ride { pub readonly run: Run, pub readonly poses: List<Pose> }
 
@@ -38,7 +42,7 @@ pub fn Ride.new(take run: Run, maze: Maze) -> Ride {
 
 // Slow carts are hurried along, since a true crawl would be dull to wait for.
 fn travel_time(from: Pose, to: Pose) -> F64 {
-  (to.at.x - from.at.x).hypot(to.at.y - from.at.y) / (80.0 + 5.5 * F64(from.kmh))
+  (to.at.x - from.at.x).hypot(to.at.y - from.at.y) / (80.0 + 5.5 * F64(from.kmh()))
 }
 
 pub fn Ride.last_pose(self) -> Pose { @poses[@poses.size - 1] }
@@ -53,13 +57,13 @@ pub fn Ride.pose_at(self, seconds: F64) -> Pose {
 }
 
 // One leg of a ride. `end_x` is short of the next place if the cart stalls.
-type Stretch { from: Place, track: Track, cart: Cart, end_x: F64, end_kmh: Int }
+type Stretch { from: Place, to: Place, track: Track, cart: Cart, end_x: F64, end_speed: Speed }
 
 fn Stretch.new(maze: Maze, leg: Leg, cart: Cart) -> Stretch {
   (from, to) = (maze.places[leg.from], maze.places[leg.to])
   track = Track(maze, leg.from, leg.to)
-  end_kmh = cart.coast(to.x - from.x, to.y - from.y)?.kmh() else 0
-  var stretch = Stretch { from, track, cart, end_x: F64(to.x), end_kmh }
+  end_speed = cart.coast(to.x - from.x, to.y - from.y)?.speed else 0
+  var stretch = Stretch { from, to, track, cart, end_x: F64(to.x), end_speed }
   if leg.is_stall { stretch.end_x = stretch.stall_x() }
   stretch
 }
@@ -85,10 +89,25 @@ fn Stretch.landing_x(self) -> F64? {
   min(@track.start.x + along, @track.end.x - 36.0)
 }
 
+// The whole km/h ease from one end's to the other's, and the hundredths follow as well as they can.
+fn Stretch.speed(self, share: F64) -> Speed {
+  (end_kmh, progress) = (@end_speed / steps_per_kmh, eased(share))
+  whole = mix(F64(@cart.kmh()), F64(end_kmh), progress).round().to_int_clamped() * steps_per_kmh
+  exact = mix(F64(@cart.speed), F64(@end_speed), progress)
+  exact.round().to_int_clamped(low: whole, high: whole + steps_per_kmh - 1)
+}
+
 fn Stretch.pose(self, share: F64) -> Pose {
   x = mix(F64(@from.x), @end_x, share)
-  kmh = mix(F64(@cart.kmh()), F64(@end_kmh), eased(share)).round().to_int_clamped()
-  on_rails = Pose { at: @track.at(x), angle: @track.angle_at(x), kmh, weight: @cart.weight }
+  nearest = if share < 0.5 { @from } else { @to }
+  on_rails = Pose {
+    at: @track.at(x),
+    angle: @track.angle_at(x),
+    speed: @speed(share),
+    threshold: nearest.feature.split()?.threshold,
+    weight: @cart.weight,
+  }
+
   landing_x = @landing_x() else return on_rails
   if x >= landing_x { return on_rails }
 

@@ -1,6 +1,7 @@
 import ../code { Code, MineSize }
 import ../levels { Level }
 import ../rules/cart { all_launches }
+import ../units { Unit }
 import ../wild { dig_wild }
 
 fn mazes() -> List<Maze> {
@@ -18,7 +19,7 @@ test "every ride passes through its route's places, at the speeds that the rules
         place = maze.places[leg.from]
         expect pose.at == (if place.feature is :gap(_) { lip(place) } else { position(place) })
         expect pose.is_airborne == (place.feature is :gap(_))
-        expect pose.kmh == ride.run.carts[i].kmh() and pose.weight == ride.run.carts[i].weight
+        expect pose.speed == ride.run.carts[i].speed and pose.weight == ride.run.carts[i].weight
       }
     }
   }
@@ -37,7 +38,39 @@ test "every ride moves smoothly, and ends in its chamber or stalled short of the
       (leg, end) = (ride.run.route[ride.run.route.size - 1], ride.pose_at(15.0))
       goal = position(maze.places[leg.to])
       expect not end.is_airborne
-      expect if leg.is_stall { end.kmh == 0 and end.at.x < goal.x - 25.0 } else { end.at == goal }
+      expect if leg.is_stall { end.speed == 0 and end.at.x < goal.x - 25.0 } else { end.at == goal }
+    }
+  }
+}
+
+test "in km/h, the speedometer eases between the whole speeds at the ends of each leg" {
+  for maze in mazes() {
+    for launch in all_launches() {
+      ride = Ride(maze.run(launch), maze)
+      for i, leg in ride.run.route {
+        (from, to, cart) = (maze.places[leg.from], maze.places[leg.to], ride.run.carts[i])
+        end = cart.coast(to.x - from.x, to.y - from.y)?.kmh() else 0
+        for step in 0..24 {
+          pose = ride.poses[24 * i + step]
+          kmh = mix(F64(cart.kmh()), F64(end), eased(F64(step) / 24.0)).round()
+          expect F64(Unit.kmh.reading(pose.speed, threshold: pose.threshold)) == kmh
+        }
+      }
+    }
+  }
+}
+
+test "as a cart gets to a sign and leaves it, its speedometer goes by that sign" {
+  for maze in mazes() {
+    for launch in all_launches() {
+      ride = Ride(maze.run(launch), maze)
+      for i, leg in ride.run.route {
+        split = maze.places[leg.from].feature.split() else continue
+        for pose in ride.poses[24 * i - 3..24 * i + 4] { expect pose.threshold == split.threshold }
+        pose = ride.poses[24 * i]
+        shown = Unit.mph.reading(pose.speed, threshold: pose.threshold)
+        expect (shown >= Unit.mph.sign(split.threshold)) == (leg.to == split.fast)
+      }
     }
   }
 }

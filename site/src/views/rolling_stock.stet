@@ -35,7 +35,7 @@ pub view RollingCart(pose: Pose, ballast: Ballast) {
     <g transform="rotate({pose.angle.to_degrees()})">
       <path class="beam" d="M27-27L120-52Q132-24 120 0Z"/>
       <path class="beam" d="M27-27L80-41Q87-25 80-12Z"/>
-      if pose.kmh > 25 and not pose.is_airborne {
+      if pose.kmh() > 25 and not pose.is_airborne {
         <path
           class="sparks"
           transform="translate(-18 -1) scale({0.5 + pose.at.noise()})"
@@ -45,7 +45,7 @@ pub view RollingCart(pose: Pose, ballast: Ballast) {
       <Wagon ballast={ballast} ore={pose.weight - ballast.weight} rolled={pose.at.x}/>
     </g>
     <rect class="gauge" x="-84" y="-112" width="168" height="30" rx="15"/>
-    <text class="reading" y="-97">"{pose.kmh} km/h · {pose.weight} kg"</text>
+    <text class="reading" y="-97">"{pose.kmh()} km/h · {pose.weight} kg"</text>
   </g>
 }
 
