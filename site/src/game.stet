@@ -7,6 +7,7 @@ import ./progress { Progress }
 import ./rules/cart { Ballast, Launch, notches }
 import ./rules/maze { Route, Run, visits }
 import ./shapes/ride { Ride }
+import ./units { Unit }
 
 // The second half of a double click mustn't skip the ride that the first half began.
 const double_click_seconds = 0.35
@@ -46,6 +47,12 @@ pub var here = address.linked.map(code => MineId.wild(code))
   else MineId.level(:first_shift)
 
 pub var launch = Launch { strength: 24, ballast: :empty }
+
+// The unit has a slot of its own, so a choice that can't be read costs no progress.
+live chosen_unit = storage.slot("unit", Unit.kmh, from_text: Unit.read_or_kmh)
+pub live unit = @chosen_unit.value
+
+pub fn set_unit(unit: Unit) { @chosen_unit.set(unit) }
 
 pub live mine = @here.mine()
 pub live book = @progress.logbook(@here)
@@ -89,7 +96,7 @@ pub live lit_chambers = @mine.gems
   .map(gem => gem.chamber)
   .filter(at => @book.has_visited(at) or visits(@legs_begun[..@legs_done], at))
 
-// Any change of the controls ends the ride first, so the cart on the map always matches them.
+// Any change of the launch ends the ride first, so the cart on the map always matches them.
 fn aim(launch: Launch) {
   finish_ride()
   @launch = launch

@@ -13,5 +13,7 @@ test "a route through a chamber names it, and what comes after" {
 
   expect headline(Band.around(weak, mine.maze), mine) == "Notches 1–23: Ruby, then a stall"
   expect headline(Band.around(strong, mine.maze), mine) == "Notches 24–60: Ruby, then Emerald"
-  expect lines(mine.maze.run(weak), mine) == [Line { place: "Ruby", event: "rolls on at 15 km/h" }]
+  run = mine.maze.run(weak)
+  expect lines(run, mine, :kmh) == [Line { place: "Ruby", event: "rolls on at 15 km/h" }]
+  expect lines(run, mine, :mph) == [Line { place: "Ruby", event: "rolls on at 9 mph" }]
 }

@@ -11,6 +11,9 @@ pub table Unit | label: Str | millimeters_per_hour: Int {
 
 pub Unit is Json
 
+// This never refuses, since a slot in a tab that's already open would then keep its last unit.
+pub fn Unit.read_or_kmh(kept: Str) -> Unit { json.try_decode<Unit>(kept) else :kmh }
+
 // The number on a sign whose threshold is in km/h. It rounds up, since a cart that's only just too
 // slow needs a lower number that's still within 1 of its speed.
 pub fn Unit.sign(self, threshold: Int) -> Int {
@@ -38,6 +41,10 @@ pub fn Unit.reading(self, speed: Speed, threshold: Int? = none) -> Int {
   } else {
     rounded_down
   }
+}
+
+pub fn Unit.words(self, speed: Speed, threshold: Int? = none) -> Text {
+  "{@reading(speed, threshold: threshold)} {@label}"
 }
 
 // A mile is 1.609344 km, so 1 mph is 160.9344 hundredths of a km/h.

@@ -71,7 +71,7 @@ view Face() {
       />
       <text class="caption" y="-40">"STRENGTH"</text>
       <text class="strength" y="-10">"{game.launch.strength}"</text>
-      <text class="caption speed" y="21">"{game.launch.cart().kmh()} km/h"</text>
+      <text class="caption speed" y="21">{game.unit.words(game.launch.cart().speed)}</text>
     </g>
   </svg>
 }

@@ -3,9 +3,10 @@ import ../jewels { Jewel, jewel_in }
 import ../rules/maze { Leg, Maze, Split }
 import ../rules/mine { Mine }
 import ../shapes/track { Track, position }
+import ../units { Unit }
 import ./paint { GemShape, Tinted }
 
-pub view Fixtures(mine: Mine, visited: [Int], ridden: [Leg]) {
+pub view Fixtures(mine: Mine, visited: [Int], ridden: [Leg], unit: Unit) {
   for at, place in mine.maze.places key at {
     taken = ridden.first_where(leg => leg.from == at)?.to
     <g transform="translate({position(place).svg()})">
@@ -16,9 +17,10 @@ pub view Fixtures(mine: Mine, visited: [Int], ridden: [Leg]) {
           maze={mine.maze}
           at={at}
           split={split}
+          unit={unit}
           is_tripped={taken == split.fast}
         />
-        :gap(split) => <GapSign split={split}/>
+        :gap(split) => <GapSign split={split} unit={unit}/>
         :chamber(next) => {
           jewel = jewel_in(at, mine) else panic("every chamber has a gem")
           <Chamber jewel={jewel} is_dead_end={next is none} is_visited={visited.has(at)}/>
@@ -28,7 +30,7 @@ pub view Fixtures(mine: Mine, visited: [Int], ridden: [Leg]) {
   }
 }
 
-view Fork(maze: Maze, at: Int, split: Split, is_tripped: Bool) {
+view Fork(maze: Maze, at: Int, split: Split, unit: Unit, is_tripped: Bool) {
   live fast = Track(maze, at, split.fast)
   live open = Track(maze, at, if is_tripped { split.fast } else { split.slow })
 
@@ -51,15 +53,15 @@ view Fork(maze: Maze, at: Int, split: Split, is_tripped: Bool) {
   <circle class="pivot" r="6"/>
   <g class="sign fork" transform="translate(0 -64)">
     <circle r="21"/>
-    <text>"{split.threshold}"</text>
+    <text>"{unit.sign(split.threshold)}"</text>
   </g>
 }
 
-view GapSign(split: Split) {
+view GapSign(split: Split, unit: Unit) {
   <path class="post" d="M-22-2V-50"/>
   <g class="sign gap" transform="translate(-22 -66)">
     <rect x="-19" y="-19" width="38" height="38" rx="5" transform="rotate(45)"/>
-    <text>"{split.threshold}"</text>
+    <text>"{unit.sign(split.threshold)}"</text>
   </g>
 }
 

@@ -42,6 +42,10 @@ pub view Help(on.close) {
       <dd>
         "The list has this ballast's ranges in words, with an arrow at the one that the dial is on. Choose a row to turn the dial there, for free."
       </dd>
+      <dt>"km/h or mph"</dt>
+      <dd>
+        "The switch beside Shove sets the unit for every speed, in every mine. It changes no route, and costs no shove."
+      </dd>
       <dt>"Stars"</dt>
       <dd>"Finish a mine within par to earn all three."</dd>
       <dt>"Wild mines"</dt>

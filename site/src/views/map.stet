@@ -54,10 +54,17 @@ pub view MineMap() {
     >
       <Scenery maze={@maze}/>
       <Ribbons book={game.book} launch={game.launch}/>
-      <Fixtures mine={game.mine} visited={game.lit_chambers} ridden={game.legs_begun}/>
-      if game.shown_run is some(run) { <SpeedTags run={run} maze={@maze}/> }
+      <Fixtures
+        mine={game.mine}
+        visited={game.lit_chambers}
+        ridden={game.legs_begun}
+        unit={game.unit}
+      />
+      if game.shown_run is some(run) { <SpeedTags run={run} maze={@maze} unit={game.unit}/> }
       <Launcher at={position(@maze.places[0])} launch={game.launch} is_loaded={game.ride is none}/>
-      if game.pose is some(pose) { <RollingCart pose={pose} ballast={game.launch.ballast}/> }
+      if game.pose is some(pose) {
+        <RollingCart pose={pose} ballast={game.launch.ballast} unit={game.unit}/>
+      }
     </svg>
   </Zoomable>
 }

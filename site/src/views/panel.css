@@ -1,6 +1,8 @@
 .panel { display: flex; flex-direction: column; gap: 0.8rem; padding: 0.9rem 1.1rem; overflow-y: auto; border-left: 1px solid var(--border); }
 .settings { display: grid; gap: 0.4rem; }
-.shove { flex: none; min-height: 3rem; font-size: 1.15rem; font-weight: 700; }
+.launcher { display: flex; flex: none; gap: 0.8rem; }
+.shove { flex: 1; min-height: 3rem; font-size: 1.15rem; font-weight: 700; }
+.segmented [aria-pressed="true"] { box-shadow: inset 0 0 0 1px var(--brass); font-weight: 700; }
 
 /* The report and the list scroll under the controls, wherever there's room for that. */
 .findings { flex: 1 0 9rem; margin: 0 -1.1rem -0.9rem; padding: 0 1.1rem 0.3rem; overflow-y: auto; }

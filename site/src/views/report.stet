@@ -5,7 +5,7 @@ import ../story
 pub view Report() {
   // There's room for the longest known route, so the list below stays put as its rows are chosen.
   live most_lines = game.book.bands_for(game.launch.ballast)
-      .map(band => story.lines(band.middle_run(game.mine.maze), game.mine).size)
+      .map(band => story.lines(band.middle_run(game.mine.maze), game.mine, game.unit).size)
       .max()
     else 0
 
@@ -21,7 +21,7 @@ pub view Report() {
     </p>
     if game.shown_run is some(run) {
       <ol>
-        for i, line in story.lines(run, game.mine) key i {
+        for i, line in story.lines(run, game.mine, game.unit) key i {
           <li>"{line.place} "<span>{line.event}</span></li>
         }
       </ol>

@@ -2,6 +2,7 @@
 import ../rules/cart { Ballast, Launch }
 import ../shapes/point { Point, line_through, mix }
 import ../shapes/ride { Pose }
+import ../units { Unit }
 
 const wheel_radius = 6.5
 
@@ -30,7 +31,7 @@ fn coils(from: F64, to: F64) -> Text {
   )
 }
 
-pub view RollingCart(pose: Pose, ballast: Ballast) {
+pub view RollingCart(pose: Pose, ballast: Ballast, unit: Unit) {
   <g class="rolling" transform="translate({pose.at.svg()})">
     <g transform="rotate({pose.angle.to_degrees()})">
       <path class="beam" d="M27-27L120-52Q132-24 120 0Z"/>
@@ -45,7 +46,9 @@ pub view RollingCart(pose: Pose, ballast: Ballast) {
       <Wagon ballast={ballast} ore={pose.weight - ballast.weight} rolled={pose.at.x}/>
     </g>
     <rect class="gauge" x="-84" y="-112" width="168" height="30" rx="15"/>
-    <text class="reading" y="-97">"{pose.kmh()} km/h · {pose.weight} kg"</text>
+    <text class="reading" y="-97">
+      "{unit.words(pose.speed, threshold: pose.threshold)} · {pose.weight} kg"
+    </text>
   </g>
 }
 

@@ -8,6 +8,7 @@ import ../rules/maze { Maze, Run }
 import ../shapes/point { line_through }
 import ../shapes/ride { Ride }
 import ../shapes/track { position }
+import ../units { Unit }
 import ./paint { Tinted }
 
 // Each notch has a thin lane above the rails, so the ribbons set off side by side in the dial's
@@ -47,10 +48,11 @@ view Ribbon(band: Band, maze: Maze, chosen: Launch?) {
 }
 
 // The speed that the cart has at each sign goes under the track there.
-pub view SpeedTags(run: Run, maze: Maze) {
+pub view SpeedTags(run: Run, maze: Maze, unit: Unit) {
   for i, leg in run.route key leg.from {
     place = maze.places[leg.from]
     split = place.feature.split() else continue
+    speed = unit.reading(run.carts[i].speed, threshold: split.threshold)
     <g
       class="speed-tag"
       class.fast={leg.to == split.fast}
@@ -58,7 +60,7 @@ pub view SpeedTags(run: Run, maze: Maze) {
     >
       <rect x="-43" y="-14" width="86" height="28" rx="14"/>
       <text>
-        "{run.carts[i].kmh()} {if leg.to == split.fast { "≥" } else { "<" }} {split.threshold}"
+        "{speed} {if leg.to == split.fast { "≥" } else { "<" }} {unit.sign(split.threshold)}"
       </text>
     </g>
   }
