@@ -245,3 +245,67 @@ fn expect_dividers(tab: BrowserTab, drawing: Str, ways: [Way]) {
     expect tab.count(css("{drawing} .divider[data-after='{notch}']")) == 1
   }
 }
+
+test "in every mine, mph changes only the speeds, which are true and agree with the route" {
+  set_time_limit(5m)
+  id = mines()[each(0..mines().size)]
+  maze = id.mine().maze
+  ways = all_ways(maze)
+  tab = open_saved(id, ways.map(way => way.launch()))
+  in_kmh = all_but_speeds(tab)
+  tab.click("mph")
+  expect all_but_speeds(tab) == in_kmh
+
+  var signs = Map<Int, Int>()
+  for at, place in maze.places {
+    threshold = place.feature.split()?.threshold else continue
+    [sign] = numbers_in(tab.texts(css(".map > g[transform='translate({place.x} {place.y})']"))[0])
+      else panic("a sign has one number")
+    expect_mph(sign, threshold * 100)
+    signs[at] = sign
+  }
+
+  // A range's ends are where a cart is closest to a sign's speed.
+  for way in ways {
+    if way.weakest() == 1 { load(tab, way.ballast) }
+    for strength in [way.weakest(), way.strongest()] {
+      tab.type("Strength", "{strength}")
+      expect_run_in_mph(tab, maze.run(Launch { strength, ballast: way.ballast }), maze, signs)
+    }
+
+    expect_headline(tab, way, id.mine())
+  }
+}
+
+fn all_but_speeds(tab: BrowserTab) -> List<Text> {
+  tab.texts(css(".tally, .notice, .headline, .ranges button, .ballasts button, .map .label"))
+    + playing.bright_ribbon(tab).map(point => point.svg())
+    + playing.colored_notches(tab).map(notch => "{notch}")
+    + [tab.value("Strength"), tab.stored(:local, "progress") else panic("there's a save")]
+}
+
+fn numbers_in(text: Str) -> List<Int> { text.split(' ').list().filter_map(word => word.to_int()) }
+
+fn expect_mph(shown: Int, hundredths_of_kmh: Int) {
+  expect (F64(shown) - F64(hundredths_of_kmh) / 160.9344).abs() < 1.0
+}
+
+// `signs` has the number that the map shows at each fork and gap.
+fn expect_run_in_mph(tab: BrowserTab, run: Run, maze: Maze, signs: Map<Int, Int>) {
+  expect_mph(numbers_in(tab.texts(css(".face .speed"))[0])[0], run.carts[0].speed)
+  var lines = tab.texts(css(".report li")), tags = List<Text>()
+  for i, leg in run.route {
+    feature = maze.places[leg.from].feature
+    if feature is :rail(_) { continue }
+    line = lines.remove(0)
+    speed = numbers_in(line).last() else panic("every line has a speed")
+    expect line.ends_with(" {speed} mph")
+    expect_mph(speed, run.carts[i].speed)
+    split = feature.split() else continue
+    sign = signs.get(leg.from) else panic("every split has a sign")
+    expect numbers_in(line) == [sign, speed] and (speed >= sign) == (leg.to == split.fast)
+    tags.push(if speed < sign { "{speed} < {sign}" } else { "{speed} ≥ {sign}" })
+  }
+
+  expect lines.is_empty() and tab.texts(css(".speed-tag")) == tags
+}

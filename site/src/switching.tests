@@ -171,3 +171,11 @@ test "the help explains the switch" {
   tab.click("Help")
   expect tab.texts(css(".legend dt")).has("km/h or mph")
 }
+
+test "a hint is the same in both units" {
+  tab = open_game()
+  for strength in [10, 24, 1, 19, 30] { shove(tab, strength) }
+  [hint] = tab.texts(css(".hint")) else panic("three misses earn a hint")
+  tab.click("mph")
+  expect tab.texts(css(".hint")) == [hint]
+}
