@@ -92,6 +92,7 @@ Those about mazes hold for any maze, and not just these twelve. Those about scor
 - A maze is refused just when it's empty, has a track that doesn't lead to a later place, or has a chamber that no launch reaches.
 - At a fork or a gap, a cart at or over the threshold takes the fast branch, and any slower one takes the slow branch.
 - A run's first speed and weight come from the strength and the ballast, and each later one from the one before, by the slope, the drag and any ore. Ore never speeds a cart up, and nor does rolling forward on the level or uphill.
+- The number that's worked out for a sign or a speed is less than 1 mph from the truth in mph. In km/h it's the threshold itself, or the speed rounded down. In both, a cart's number at a sign is at or over the sign's just when the cart is fast enough for it. Handing over the right speed, sign and unit is only tested.
 - Every run ends, and only in a stall or at the end of a line.
 - A mine is complete just when the recorded routes visit all of its chambers.
 - The score counts shoves up to the one that completed the mine. Stalls count, but replays and shoves after the finish don't.
@@ -125,6 +126,8 @@ Each of these would be a panic, and the tests show that none happens in the twel
 - In Chromium, the code of each size that takes longest to dig opens within a second with 500 wild mines saved, and those add under a tenth of a second to a shove or to opening the list. On the machine that it was written on, that was 0.24 and 0.03 seconds. No phone has been timed.
 - Reading a code, today's code, the address, the ten listed wild mines, and what "Share" copies.
 - All that's drawn and written. For every notch of every ballast in the twelve and in a wild mine of each size, drawing.tests compares the dial, the strip, the ribbon, the speed tags and the headline with a real run. It also reads back each range's color, dividers, stripes and row in the list, and each mine's signs and arrows. It reads the markup, and not pixels. The cart's animation is checked against its route for every launch in the twelve and in sixty wild mines.
+- In mph, the same fifteen mines' signs are read back, and so are the dial, the tags and the report at both ends of every range. Switching changes no range, route, hint, score or save, leaves a ride rolling, and never has both units beside speeds. The choice is kept, reaches other tabs, and falls back to km/h.
+- At each place, the speedometer has the speed that the rules used, and agrees with any sign there. Between places it's eased from one to the next, in either unit, and isn't worked out from the slope.
 - The bright ribbon jumps and stalls just where the chosen notch's cart does. A faint one has the shape of its range's middle notch.
 - A route has the hue of the chamber that it ends in, or is a warm or a cool gray if it stalls, and keeps its color as others are found. In each mine, wild ones included, different routes' colors are at least 0.08 apart in Oklab, about four times the least that can be noticed, and at least 0.25 from an untried notch. That's for full color vision, and ribbons that aren't chosen are fainter. No color-blind player has tried the marks.
 - Doing what a hint's words say finds the jewel that they name, in the twelve and in nine wild mines.
@@ -132,7 +135,7 @@ Each of these would be a panic, and the tests show that none happens in the twel
 - Par is one and a half shoves for each chamber, rounded down. It earns three stars, up to one more shove for each chamber earns two, and any finish earns one.
 - The map, the notice and every control fit without scrolling on fifteen phone and tablet screens, from 320 by 568 up. The report and the list may run on below them, and the list stays put as its rows are chosen.
 - A phone's view moves in for a ride, and any view that's zoomed in keeps the cart in sight, in a tall frame or a wide one.
-- Changing the controls or the mine during a ride skips to its end.
+- Changing the strength, the ballast or the mine during a ride skips to its end.
 - Progress is saved in the browser, and shared between its tabs. A shove is saved as soon as it's made, so it counts even if the page is reloaded or closed during its ride. The tab that it's made in shows the result only when the ride is over.
 - Each of twenty-four kinds of damage costs just the mines that it's in, through a shove and a reload, and the old text is kept aside. The message names just those mines, and goes from every tab once it's dismissed. It lies over the top of the map, and covers no control.
 - The sounds play without an error, and the fanfare comes just when the cart rolls into the last chamber. Nobody has listened to them.
@@ -150,8 +153,9 @@ It's all in site/src.
 | game.stet, address.stet, progress.stet | The page's state, its address, and what's saved |
 | share.stet, copier.stet | What "Share" copies, and the clipboard |
 | hint.stet, jewels.stet, story.stet | Hints, the routes' colors, and the words for a run |
+| units.stet | The numbers that are shown for signs and speeds, in km/h or mph |
 | views/ | The map and the controls, each with its styles |
 
 A change to digging/ or to the physics can dig different mines, which would then lie under players' saved shoves and best scores. surveys.tests and wild.tests fail if that happens, and say what to do. The page tests know the first mine's answers, which are listed in playing.tests.
 
-The page uses Stet's look, icons, dialogs, tooltips and shortcuts, a toast for "Share", and extra/zoomable for the map. A hint, a win and the messages about damage and bad links aren't toasts, since they should stay in view and not cover the controls or the list of mines. It leaves out widgets/tabs, since twelve mines with their sketches don't fit in a row, and extra/data_table, since the list of ranges is one column of buttons in a fixed order.
+The page uses Stet's look, with its segmented buttons for the unit, and its icons, dialogs, tooltips and shortcuts, a toast for "Share", and extra/zoomable for the map. A hint, a win and the messages about damage and bad links aren't toasts, since they should stay in view and not cover the controls or the list of mines. It leaves out widgets/tabs, since twelve mines with their sketches don't fit in a row, and extra/data_table, since the list of ranges is one column of buttons in a fixed order.
