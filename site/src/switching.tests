@@ -148,7 +148,7 @@ test "the switch works even if the browser has no room to keep the choice" {
 test "the switch works by keyboard, without moving the dial or shoving" {
   tab = open_game()
   tab.focus("Shove")
-  for key in ["tab", "tab", "enter"] { tab.press(key) }
+  for key in ["shift+tab", "enter"] { tab.press(key) }
   expect unit_of(tab) == "mph"
   for key in ["shift+tab", "space"] { tab.press(key) }
   expect unit_of(tab) == "km/h" and tab.value("Strength") == "24" and tab.is_visible("Shove")

@@ -10,6 +10,7 @@ pub view Panel() {
   <section class="panel" aria-label="Launch controls">
     <div class="settings"><Dial/><BallastChoice/></div>
     <div class="launcher">
+      <UnitSwitch/>
       <button
         id="shove"
         class="shove"
@@ -18,7 +19,6 @@ pub view Panel() {
       >
         if game.ride is not none { "Skip" } else if game.band is none { "Shove" } else { "Replay" }
       </button>
-      <UnitSwitch/>
     </div>
     <div class="findings"><Report/><RangeList/></div>
   </section>
