@@ -81,36 +81,49 @@ It's written in Stet, whose pages are experimental. This one has only been tried
 
 ### Proved
 
-Those about mazes hold for any maze, and not just these twelve. Those about scores and saves hold for wild mines too.
+**The cart and the mine.** These hold for any maze, and not just the twelve.
 
 - A strength is a whole notch from 1 to 60.
-- The range that's recorded for a shove holds every notch that takes the same route with that ballast, and no other. Such notches always form one unbroken range, and no notch is in two.
-- The record that's rebuilt from a save has a range for each saved shove that wasn't a replay, in order, and no others.
-- The notches that are picked for a divider are just those that are known, and whose next notch is known to take another route with that ballast.
-- The run that's picked to stand for a range takes the recorded route.
+- At a fork or a gap, a cart at or over the threshold takes the fast branch, and any slower one takes the slow branch.
+- A cart's first speed and weight come from the strength and the ballast. After that, only slopes, drag and ore change them. Ore never speeds a cart up, and nor does rolling forward on the level or uphill.
+- Every run ends, and only in a stall or at the end of a line.
 - A gem is only ever in a chamber that some strength and ballast reach. Every chamber has exactly one, so every mine can be finished.
 - A maze is refused just when it's empty, has a track that doesn't lead to a later place, or has a chamber that no launch reaches.
-- At a fork or a gap, a cart at or over the threshold takes the fast branch, and any slower one takes the slow branch.
-- A run's first speed and weight come from the strength and the ballast, and each later one from the one before, by the slope, the drag and any ore. Ore never speeds a cart up, and nor does rolling forward on the level or uphill.
-- The number that's worked out for a sign or a speed is less than 1 mph from the truth in mph. In km/h it's the threshold itself, or the speed rounded down. In both, a cart's number at a sign is at or over the sign's just when the cart is fast enough for it. Handing over the right speed, sign and unit is only tested.
-- Every run ends, and only in a stall or at the end of a line.
-- A mine is complete just when the recorded routes visit all of its chambers.
+
+**The dial and the signs**
+
+- A shove's range holds every notch that takes the same route with that ballast, and no other. Such notches always form one unbroken range, and no notch is in two.
+- The dial has one range for each of the mine's shoves that wasn't a replay, and no others.
+- A divider goes between two neighboring notches just when both are known and they take different routes.
+- A faint ribbon follows its range's route.
+- In mph, the number for a sign, or for a cart's speed at a place, is less than 1 mph from the truth. In km/h it's the threshold itself, or the speed rounded down. In both, a cart's number is at or over a sign's just when the cart is fast enough for it.
+
+**Scores and hints,** in the twelve and in wild mines
+
+- A mine is complete just when all of its chambers are marked as visited. That the right ones are marked is only tested.
 - The score counts shoves up to the one that completed the mine. Stalls count, but replays and shoves after the finish don't.
-- No move in the game loses a best score or makes it worse. A new shove changes it only in a mine that's then complete, and leaves it the lower of itself and that mine's score.
-- A replay changes nothing in the save. Any other shove is added to its own mine's. Starting over wipes that mine's shoves and keeps its best score. Neither touches another mine's shoves or scores, and no two mines share an entry in the save.
-- No move changes a first score once it's set, or lowers the count of wiped shoves. Until it's set, starting over adds the shoves on show to that count. The shove that first completes a wild mine sets it to that count plus the mine's score, and no other shove sets one.
-- The codes that "New mine" picks among are just those of its size with no progress, or all of that size if there are none. What counts as progress, and the pick itself, are only tested.
-- Neither way of reading a save gives a best or first score under 1. Once a damaged save has been split into its entries, each mine gets just the shoves and scores in its own entry, or none if that one is damaged, whatever the others hold. Splitting it, and telling what's damaged, are only tested.
-- Dismissing the message about damage changes no mine's shoves or scores.
-- The mine that's picked for "Next mine" is never a finished one, and no unfinished one is skipped on the way to it. There's none just when all the other mines are finished.
-- There's a hint just when the mine is unfinished and the last three shoves found no new chamber. It's for a chamber that hasn't been visited, and its ballast and ten notches hold an untried launch that gets there.
+- No move in the game loses a best score or makes it worse. A new shove changes it only if the mine is then complete, and leaves the lower of the old best and the mine's score.
+- No move changes a first score once it's set. Until then, every shove that starting over wipes still counts toward it. A new shove sets it just when a wild mine has none and is then complete, to those wiped shoves plus the mine's score.
+- There's a hint just when the mine isn't complete and the last three shoves, not counting replays, found no new chamber. It's for a chamber that hasn't been visited, and its ballast and ten notches hold an untried launch that gets there.
+
+**Saved progress, and choosing a mine**
+
+- A replay changes nothing in the save. Any other shove is added to its own mine's shoves. Starting over wipes that mine's shoves and keeps its best score. Neither touches another mine's shoves or scores, and no two mines share an entry in the save.
 - The page starts a mine over only after the player has said yes. This one rests on Stet's experimental model of a page.
+- No save, however it was edited, gives a best or first score under 1.
+- In a damaged save, each mine gets just the shoves and scores in its own entry, or none if that one is damaged, whatever the others hold. Finding the entries, and telling which are damaged, are only tested.
+- Dismissing the message about damage changes no mine's shoves or scores.
+- "Next mine" never leads to a finished mine, and skips no unfinished one. There's no next mine just when all the others are finished.
+- "New mine" picks among just the codes of its size with no progress, or all of that size if there are none. What counts as progress, and the pick itself, are only tested.
 
 ### Where the proofs stop
 
-- They are about values. None says what's drawn, how a hint is worded, or that the page hands the right mine and launch to the rules.
-- They take the constants in rules/cart.stet as given, and the claims there restate its formulas. The numbers are tested against answers that were worked out separately. Which places count as chambers, and a hint's three shoves and ten notches, are also taken as given, and tested.
-- Those on the save cover reading it, a shove and starting over. They don't cover the browser's storage, or stop new code from replacing the whole save. If shoves are made in two tabs within a few milliseconds, one may be lost. A tab that still runs a version from before wild mines drops their first scores when it saves.
+- **They cover what's worked out, and not what's shown.** None says what's drawn or written, or that the page hands the right mine, launch, speed and unit to the rules. Between places the speedometer is only eased, and can be several mph off.
+- **They take the game's numbers as given,** and their claims restate the formulas in rules/cart.stet. Those are tested against answers that were worked out separately. Which places count as chambers, and a hint's three shoves and ten notches, are also only tested.
+- **That progress comes back after a reload is only tested.** No proof covers writing the save, the browser's storage, or getting the same shoves and scores back from an undamaged save. Nor does one stop new code from replacing the whole save. These can lose progress with no message:
+  - If two tabs shove within about a tenth of a second, one shove may be lost.
+  - A misspelled name in the save, such as `attemps`, isn't taken for damage, and what's under it is ignored.
+  - If the site goes back to a version from before wild mines, that drops their first scores when it saves. A later shove can then set a different one.
 
 ### Checked as it runs
 
