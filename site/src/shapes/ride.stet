@@ -2,6 +2,7 @@
 // it: this only fills in where the cart is between one place and the next.
 import ../rules/cart { Cart, Speed, steps_per_kmh }
 import ../rules/maze { Leg, Maze, Place, Run }
+import ../units { Unit }
 import ./point { Point, eased, mix }
 import ./track { Track, lip, position, ramp_slope }
 
@@ -19,6 +20,9 @@ pub data Pose {
   legs_done: Int = 0,
   seconds: F64 = 0.0,
 }
+
+// The number on the speedometer.
+pub fn Pose.reading(self, unit: Unit) -> Int { unit.reading(@speed, threshold: @threshold) }
 
 pub fn Pose.kmh(self) -> Int { @speed / steps_per_kmh }
 

@@ -1,7 +1,6 @@
 import ../code { Code, MineSize }
 import ../levels { Level }
 import ../rules/cart { all_launches }
-import ../units { Unit }
 import ../wild { dig_wild }
 
 fn mazes() -> List<Maze> {
@@ -53,7 +52,7 @@ test "in km/h, the speedometer eases between the whole speeds at the ends of eac
         for step in 0..24 {
           pose = ride.poses[24 * i + step]
           kmh = mix(F64(cart.kmh()), F64(end), eased(F64(step) / 24.0)).round()
-          expect F64(Unit.kmh.reading(pose.speed, threshold: pose.threshold)) == kmh
+          expect F64(pose.reading(:kmh)) == kmh
         }
       }
     }
@@ -68,8 +67,30 @@ test "as a cart gets to a sign and leaves it, its speedometer goes by that sign"
         split = maze.places[leg.from].feature.split() else continue
         for pose in ride.poses[24 * i - 3..24 * i + 4] { expect pose.threshold == split.threshold }
         pose = ride.poses[24 * i]
-        shown = Unit.mph.reading(pose.speed, threshold: pose.threshold)
+        shown = pose.reading(:mph)
         expect (shown >= Unit.mph.sign(split.threshold)) == (leg.to == split.fast)
+      }
+    }
+  }
+}
+
+test "from each place's number, the speedometer moves only toward the one that it arrives with" {
+  unit = each(Unit.kmh, Unit.mph)
+  for maze in mazes() {
+    for launch in all_launches() {
+      ride = Ride(maze.run(launch), maze)
+      for i, leg in ride.run.route {
+        (from, to, cart) = (maze.places[leg.from], maze.places[leg.to], ride.run.carts[i])
+        speed_there = cart.coast(to.x - from.x, to.y - from.y)?.speed else 0
+        arrives_with = unit.reading(speed_there, threshold: to.feature.split()?.threshold)
+        var shown = unit.reading(cart.speed, threshold: from.feature.split()?.threshold)
+        expect ride.poses[24 * i].reading(unit) == shown
+        for pose in ride.poses[24 * i..24 * i + 24] {
+          expect min(shown, arrives_with) <= pose.reading(unit) <= max(shown, arrives_with)
+          shown = pose.reading(unit)
+        }
+
+        if i == ride.run.route.size - 1 { expect ride.last_pose().reading(unit) == arrives_with }
       }
     }
   }

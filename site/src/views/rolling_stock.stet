@@ -47,7 +47,7 @@ pub view RollingCart(pose: Pose, ballast: Ballast, unit: Unit) {
     </g>
     <rect class="gauge" x="-84" y="-112" width="168" height="30" rx="15"/>
     <text class="reading" y="-97">
-      "{unit.words(pose.speed, threshold: pose.threshold)} · {pose.weight} kg"
+      "{pose.reading(unit)} {unit.label} · {pose.weight} kg"
     </text>
   </g>
 }
