@@ -55,6 +55,8 @@ It's written in Stet, whose pages are experimental. This one has only been tried
 - A cart's speed rounds down, unless the cart is fast enough for the sign that it's at and would then read under it. There it shows the sign's number. So the numbers always agree with the way that the cart goes, and no tag says "17 < 17" or "17 ≥ 18".
 - An mph is coarser than a km/h, so two signs that differ by 1 km/h may have the same number.
 
+**Between two places, the speedometer never turns back,** in either unit. It moves only from the number that the cart left with toward the one that it arrives with. It's eased and doesn't follow the slope, so between places it can be several mph off. At ore it arrives first, and then drops as the ore is scooped.
+
 ## Saves, the ending and the dial's marks
 
 **Damage costs only the mine that it's in.**
@@ -97,6 +99,7 @@ It's written in Stet, whose pages are experimental. This one has only been tried
 - A divider goes between two neighboring notches just when both are known and they take different routes.
 - A faint ribbon follows its range's route.
 - In mph, the number for a sign, or for a cart's speed at a place, is less than 1 mph from the truth. In km/h it's the threshold itself, or the speed rounded down. In both, a cart's number is at or over a sign's just when the cart is fast enough for it.
+- Given a cart's speeds and the signs at both ends of a track, the speedometer starts and ends on their numbers, and never turns back or overshoots between them. That a ride hands it the right speeds and signs, and steps through it in order, is only tested.
 
 **Scores and hints,** in the twelve and in wild mines
 
@@ -118,7 +121,7 @@ It's written in Stet, whose pages are experimental. This one has only been tried
 
 ### Where the proofs stop
 
-- **They cover what's worked out, and not what's shown.** None says what's drawn or written, or that the page hands the right mine, launch, speed and unit to the rules. Between places the speedometer is only eased, and can be several mph off.
+- **They cover what's worked out, and not what's shown.** None says what's drawn or written, or that the page hands the right mine, launch, speed and unit to the rules.
 - **They take the game's numbers as given,** and their claims restate the formulas in rules/cart.stet. Those are tested against answers that were worked out separately. Which places count as chambers, and a hint's three shoves and ten notches, are also only tested.
 - **That progress comes back after a reload is only tested.** No proof covers writing the save, the browser's storage, or getting the same shoves and scores back from an undamaged save. Nor does one stop new code from replacing the whole save. These can lose progress with no message:
   - If two tabs shove within about a tenth of a second, one shove may be lost.
@@ -140,7 +143,7 @@ Each of these would be a panic, and the tests show that none happens in the twel
 - Reading a code, today's code, the address, the ten listed wild mines, and what "Share" copies.
 - All that's drawn and written. For every notch of every ballast in the twelve and in a wild mine of each size, drawing.tests compares the dial, the strip, the ribbon, the speed tags and the headline with a real run. It also reads back each range's color, dividers, stripes and row in the list, and each mine's signs and arrows. It reads the markup, and not pixels. The cart's animation is checked against its route for every launch in the twelve and in sixty wild mines.
 - In mph, the same fifteen mines' signs are read back, and so are the dial, the tags and the report at both ends of every range. Switching changes no range, route, hint, score or save, leaves a ride rolling, and never has both units beside speeds. The choice is kept, reaches other tabs, and falls back to km/h.
-- At each place, the speedometer has the speed that the rules used, and agrees with any sign there. Between places it's eased from one to the next, in either unit, and isn't worked out from the slope.
+- At each place, the speedometer has the speed that the rules used, and agrees with any sign there. Between places it moves only toward the next number, in either unit, for every launch in the twelve and in sixty wild mines.
 - The bright ribbon jumps and stalls just where the chosen notch's cart does. A faint one has the shape of its range's middle notch.
 - A route has the hue of the chamber that it ends in, or is a warm or a cool gray if it stalls, and keeps its color as others are found. In each mine, wild ones included, different routes' colors are at least 0.08 apart in Oklab, about four times the least that can be noticed, and at least 0.25 from an untried notch. That's for full color vision, and ribbons that aren't chosen are fainter. No color-blind player has tried the marks.
 - Doing what a hint's words say finds the jewel that they name, in the twelve and in nine wild mines.
@@ -162,7 +165,7 @@ It's all in site/src.
 | rules/ | The cart, the maze, ranges, gems and the logbook, with their proofs |
 | digging/, levels.stet | The mines, which are dug from fixed seeds when the page is built |
 | code.stet, wild.stet, mine_id.stet | Codes, the wild mines that the page digs from them, and what any mine is known by |
-| shapes/ | The geometry of rails, rock, rides and the dial |
+| shapes/ | The geometry of rails, rock, rides and the dial, and the speedometer's easing |
 | game.stet, address.stet, progress.stet | The page's state, its address, and what's saved |
 | share.stet, copier.stet | What "Share" copies, and the clipboard |
 | hint.stet, jewels.stet, story.stet | Hints, the routes' colors, and the words for a run |

@@ -1,19 +1,17 @@
 // Turns a run into something to watch. The route is already settled, and nothing here can change
 // it: this only fills in where the cart is between one place and the next.
-import ../rules/cart { Cart, Speed, steps_per_kmh }
+import ../rules/cart { Cart }
 import ../rules/maze { Leg, Maze, Place, Run }
 import ../units { Unit }
-import ./point { Point, eased, mix }
+import ./point { Point, mix }
+import ./speedometer { Passing, Speedometer, Step, steps_per_leg }
 import ./track { Track, lip, position, ramp_slope }
-
-const poses_per_leg = 24
 
 pub data Pose {
   at: Point,
   angle: F64 = 0.0,
-  speed: Speed = 0,
-  // The speedometer has to agree with the sign at the nearest place, if that has one.
-  threshold: Int? = none,
+  meter: Speedometer,
+  step: Step,
   weight: Int,
   is_airborne: Bool = false,
   // This is how many legs of the route are behind the cart.
@@ -22,9 +20,9 @@ pub data Pose {
 }
 
 // The number on the speedometer.
-pub fn Pose.reading(self, unit: Unit) -> Int { unit.reading(@speed, threshold: @threshold) }
+pub fn Pose.reading(self, unit: Unit) -> Int { @meter.reading(unit, @step) }
 
-pub fn Pose.kmh(self) -> Int { @speed / steps_per_kmh }
+pub fn Pose.kmh(self) -> Int { @reading(:kmh) }
 
 pub type Ride { pub readonly run: Run, pub readonly poses: List<Pose> }
 
@@ -33,9 +31,9 @@ pub fn Ride.new(take run: Run, maze: Maze) -> Ride {
   for i, leg in run.route {
     stretch = Stretch(maze, leg, run.carts[i])
     is_last = i == run.route.size - 1
-    for step in 0..(if is_last { poses_per_leg + 1 } else { poses_per_leg }) {
-      var pose = stretch.pose(F64(step) / F64(poses_per_leg))
-      pose.legs_done = if step == poses_per_leg and not leg.is_stall { i + 1 } else { i }
+    for step in 0..(if is_last { steps_per_leg + 1 } else { steps_per_leg }) {
+      var pose = stretch.pose(step)
+      pose.legs_done = if step == steps_per_leg and not leg.is_stall { i + 1 } else { i }
       if poses.last() is some(before) { pose.seconds = before.seconds + travel_time(before, pose) }
       poses.push(pose)
     }
@@ -61,13 +59,18 @@ pub fn Ride.pose_at(self, seconds: F64) -> Pose {
 }
 
 // One leg of a ride. `end_x` is short of the next place if the cart stalls.
-type Stretch { from: Place, to: Place, track: Track, cart: Cart, end_x: F64, end_speed: Speed }
+type Stretch { from: Place, to: Place, track: Track, cart: Cart, end_x: F64, meter: Speedometer }
 
 fn Stretch.new(maze: Maze, leg: Leg, cart: Cart) -> Stretch {
   (from, to) = (maze.places[leg.from], maze.places[leg.to])
   track = Track(maze, leg.from, leg.to)
   end_speed = cart.coast(to.x - from.x, to.y - from.y)?.speed else 0
-  var stretch = Stretch { from, to, track, cart, end_x: F64(to.x), end_speed }
+  meter = Speedometer {
+    leaving: Passing { speed: cart.speed, threshold: from.feature.split()?.threshold },
+    arriving: Passing { speed: end_speed, threshold: to.feature.split()?.threshold },
+  }
+
+  var stretch = Stretch { from, to, track, cart, end_x: F64(to.x), meter }
   if leg.is_stall { stretch.end_x = stretch.stall_x() }
   stretch
 }
@@ -93,22 +96,13 @@ fn Stretch.landing_x(self) -> F64? {
   min(@track.start.x + along, @track.end.x - 36.0)
 }
 
-// The whole km/h ease from one end's to the other's, and the hundredths follow as well as they can.
-fn Stretch.speed(self, share: F64) -> Speed {
-  (end_kmh, progress) = (@end_speed / steps_per_kmh, eased(share))
-  whole = mix(F64(@cart.kmh()), F64(end_kmh), progress).round().to_int_clamped() * steps_per_kmh
-  exact = mix(F64(@cart.speed), F64(@end_speed), progress)
-  exact.round().to_int_clamped(low: whole, high: whole + steps_per_kmh - 1)
-}
-
-fn Stretch.pose(self, share: F64) -> Pose {
-  x = mix(F64(@from.x), @end_x, share)
-  nearest = if share < 0.5 { @from } else { @to }
+fn Stretch.pose(self, step: Step) -> Pose {
+  x = mix(F64(@from.x), @end_x, F64(step) / F64(steps_per_leg))
   on_rails = Pose {
     at: @track.at(x),
     angle: @track.angle_at(x),
-    speed: @speed(share),
-    threshold: nearest.feature.split()?.threshold,
+    meter: @meter,
+    step,
     weight: @cart.weight,
   }
 

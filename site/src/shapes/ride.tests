@@ -2,6 +2,7 @@ import ../code { Code, MineSize }
 import ../levels { Level }
 import ../rules/cart { all_launches }
 import ../wild { dig_wild }
+import ./point { eased }
 
 fn mazes() -> List<Maze> {
   wild =
@@ -18,7 +19,8 @@ test "every ride passes through its route's places, at the speeds that the rules
         place = maze.places[leg.from]
         expect pose.at == (if place.feature is :gap(_) { lip(place) } else { position(place) })
         expect pose.is_airborne == (place.feature is :gap(_))
-        expect pose.speed == ride.run.carts[i].speed and pose.weight == ride.run.carts[i].weight
+        expect pose.step == 0 and pose.meter.leaving.speed == ride.run.carts[i].speed
+        expect pose.weight == ride.run.carts[i].weight
       }
     }
   }
@@ -37,7 +39,7 @@ test "every ride moves smoothly, and ends in its chamber or stalled short of the
       (leg, end) = (ride.run.route[ride.run.route.size - 1], ride.pose_at(15.0))
       goal = position(maze.places[leg.to])
       expect not end.is_airborne
-      expect if leg.is_stall { end.speed == 0 and end.at.x < goal.x - 25.0 } else { end.at == goal }
+      expect if leg.is_stall { end.kmh() == 0 and end.at.x < goal.x - 25.0 } else { end.at == goal }
     }
   }
 }
@@ -65,10 +67,9 @@ test "as a cart gets to a sign and leaves it, its speedometer goes by that sign"
       ride = Ride(maze.run(launch), maze)
       for i, leg in ride.run.route {
         split = maze.places[leg.from].feature.split() else continue
-        for pose in ride.poses[24 * i - 3..24 * i + 4] { expect pose.threshold == split.threshold }
-        pose = ride.poses[24 * i]
-        shown = pose.reading(:mph)
-        expect (shown >= Unit.mph.sign(split.threshold)) == (leg.to == split.fast)
+        for pose in ride.poses[24 * i - 1..24 * i + 2] {
+          expect (pose.reading(:mph) >= Unit.mph.sign(split.threshold)) == (leg.to == split.fast)
+        }
       }
     }
   }

@@ -46,9 +46,7 @@ pub view RollingCart(pose: Pose, ballast: Ballast, unit: Unit) {
       <Wagon ballast={ballast} ore={pose.weight - ballast.weight} rolled={pose.at.x}/>
     </g>
     <rect class="gauge" x="-84" y="-112" width="168" height="30" rx="15"/>
-    <text class="reading" y="-97">
-      "{pose.reading(unit)} {unit.label} · {pose.weight} kg"
-    </text>
+    <text class="reading" y="-97">"{pose.reading(unit)} {unit.label} · {pose.weight} kg"</text>
   </g>
 }
 
