@@ -1,0 +1,63 @@
+#!/usr/bin/env node
+// Presses the keys of other keyboards in Chromium. A page test can't give a key another place.
+import assert from "node:assert/strict";
+import { drawn, withTab } from "./support/browser.mjs";
+
+const [alt, ctrl, meta, shift] = [1, 2, 4, 8];
+
+await withTab(async (tab) => {
+  const text = (selector) => tab.run(`return document.querySelector("${selector}").textContent`);
+  const state = async () => [await text(".ballasts [aria-pressed=true] strong"), await text("#shove")];
+
+  async function press(key, code, modifiers = 0) {
+    const typed = modifiers & ~shift ? {} : { text: key };
+    await tab.send("Input.dispatchKeyEvent", { type: "keyDown", key, code, modifiers, ...typed });
+    await tab.send("Input.dispatchKeyEvent", { type: "keyUp", key, code, modifiers });
+    await tab.run(drawn(".game", "performance.now()"));
+  }
+
+  await tab.visit("/");
+  await tab.run(drawn(".chamber", 0));
+
+  for (const [key, code, modifiers, ballast] of [
+    ["é", "Digit2", 0, "Sand"], // French
+    ["š", "Digit3", 0, "Iron"], // Czech
+    ["&", "Digit1", 0, "Empty"], // French
+    ["3", "Digit3", shift, "Iron"], // French or Czech
+    ["2", "Numpad2", 0, "Sand"],
+    ["!", "Digit1", shift, "Sand"], // US
+    ["+", "Digit1", 0, "Empty"], // Czech
+  ]) {
+    await press(key, code, modifiers);
+    assert.deepEqual(await state(), [ballast, "Shove"], `${key} on ${code}`);
+  }
+
+  for (const modifiers of [ctrl, alt, meta, ctrl | alt]) {
+    for (const [key, code] of [["é", "Digit2"], ["š", "Digit3"], ["2", "Digit2"], ["ы", "KeyS"], ["s", "KeyS"]]) {
+      await press(key, code, modifiers);
+      assert.deepEqual(await state(), ["Empty", "Shove"], `${key} with the modifiers ${modifiers}`);
+    }
+  }
+
+  // Behind the list of mines, and then in its field.
+  await tab.run(`document.querySelector(".level").click(); ${drawn(".mine", "performance.now()")}`);
+  for (const focusing of ["", "document.activeElement.blur()", "document.querySelector('#code').focus()"]) {
+    await tab.run(focusing);
+    await press("ы", "KeyS");
+    await press("é", "Digit2");
+    assert.deepEqual(await state(), ["Empty", "Shove"], `in the list, after ${focusing}`);
+  }
+
+  assert.equal(await tab.run("return document.querySelector('#code').value"), "ыé");
+  await tab.run("document.querySelector('dialog header button').click()");
+
+  await press("o", "KeyS"); // Dvorak
+  assert.deepEqual(await state(), ["Empty", "Shove"]);
+  await press("ы", "KeyS"); // Russian
+  assert.deepEqual(await state(), ["Empty", "Skip"]);
+  await tab.run(drawn(".ranges", "performance.now()"));
+  assert.equal(await text(".headline"), "Notches 20–28: Emerald");
+  await press("s", "Semicolon"); // Dvorak
+  assert.deepEqual(await state(), ["Empty", "Skip"]);
+  assert.equal(await text(".tally span:last-child strong"), "1 shove");
+});
