@@ -16,8 +16,12 @@ pub const commands: List<Command<Action>> = [
 
 var listener = shortcuts.Listener()
 
+fn action_for(edit listening: shortcuts.Listener, event: KeyEvent) -> Action? {
+  listening.press(event, commands)
+}
+
 pub fn press(event: KeyEvent) {
-  chosen = @listener.press(event, commands) else return
+  chosen = action_for(edit @listener, event) else return
   match chosen {
     :nudge(by) => game.nudge_strength(by)
     :load(ballast) => game.set_ballast(ballast)
