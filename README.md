@@ -6,7 +6,7 @@ Turn the dial to a strength, pick a ballast, and press **Shove**. After the run,
 
     stet run --watch    # serves the page, and prints its address
     stet test           # some of the tests need Chromium
-    stet test --scripts # also times the built site
+    stet test --scripts # also times the built site, and tries other keyboards on it
     stet prove
     stet release        # writes the site to site/dist
 
@@ -79,6 +79,15 @@ It's written in Stet, whose pages are experimental. This one has only been tried
 - At 1280 by 800, the whole dial stays in view while the list is scrolled.
 - None of these shows a ride's result before the ride is over, or anything about an untried notch.
 
+## Keyboards, windows and high contrast
+
+**The shortcuts work on any keyboard layout.**
+
+- Without Shift, the top row's keys in the places of 1, 2 and 3 choose the ballasts, whatever they type. So does any other key that types one of those digits.
+- Any key that types an s shoves, without Shift. So does the key in S's place on a US keyboard if it types a letter that isn't Latin, such as "ы" or an Indian vowel sign, with Shift or without. If it types another Latin letter, as on Dvorak, it does nothing.
+- No shortcut acts in the code field, behind a dialog, or with Ctrl, Alt or Meta.
+- The Czech 1 types "+" and the Thai 3 types "-". While the map has the focus those still zoom it, and choose the ballast as they're let go. A key that an input method takes while it's composing is no shortcut. AltGr counts as Alt only where the browser says that it is.
+
 ## The rules that it keeps
 
 ### Proved
@@ -150,6 +159,7 @@ Each of these would be a panic, and the tests show that none happens in the twel
 - The twelve's layouts, routes and pars are still the ones in surveys.txt.
 - Par is one and a half shoves for each chamber, rounded down. It earns three stars, up to one more shove for each chamber earns two, and any finish earns one.
 - The map, the notice and every control fit without scrolling on fifteen phone and tablet screens, from 320 by 568 up. The report and the list may run on below them, and the list stays put as its rows are chosen.
+- The shortcuts, for some thirty things that a key may type, in each of eight places and with each modifier. French, Czech, Russian and Dvorak keys are also sent to Chromium. No real keyboard has been tried.
 - A phone's view moves in for a ride, and any view that's zoomed in keeps the cart in sight, in a tall frame or a wide one.
 - Changing the strength, the ballast or the mine during a ride skips to its end.
 - Progress is saved in the browser, and shared between its tabs. A shove is saved as soon as it's made, so it counts even if the page is reloaded or closed during its ride. The tab that it's made in shows the result only when the ride is over.

@@ -9,10 +9,11 @@ await withTab(async (tab) => {
   const text = (selector) => tab.run(`return document.querySelector("${selector}").textContent`);
   const state = async () => [await text(".ballasts [aria-pressed=true] strong"), await text("#shove")];
 
+  // Any modifier is let go before the key.
   async function press(key, code, modifiers = 0) {
     const typed = modifiers & ~shift ? {} : { text: key };
     await tab.send("Input.dispatchKeyEvent", { type: "keyDown", key, code, modifiers, ...typed });
-    await tab.send("Input.dispatchKeyEvent", { type: "keyUp", key, code, modifiers });
+    await tab.send("Input.dispatchKeyEvent", { type: "keyUp", key, code });
     await tab.run(drawn(".game", "performance.now()"));
   }
 
@@ -31,6 +32,16 @@ await withTab(async (tab) => {
     await press(key, code, modifiers);
     assert.deepEqual(await state(), [ballast, "Shove"], `${key} on ${code}`);
   }
+
+  // The Czech 1 and the Thai 3 are also the map's keys for zooming.
+  await tab.run("document.querySelector('[aria-label=Map]').focus()");
+  await press("-", "Digit3");
+  assert.deepEqual(await state(), ["Iron", "Shove"]);
+  await press("+", "Digit1", ctrl);
+  assert.deepEqual(await state(), ["Iron", "Shove"]);
+  await press("+", "Digit1");
+  assert.deepEqual(await state(), ["Empty", "Shove"]);
+  assert.equal(await tab.run("return document.querySelector('[aria-label=\"Zoom out\"]').ariaDisabled"), "false");
 
   for (const modifiers of [ctrl, alt, meta, ctrl | alt]) {
     for (const [key, code] of [["é", "Digit2"], ["š", "Digit3"], ["2", "Digit2"], ["ы", "KeyS"], ["s", "KeyS"]]) {

@@ -1,4 +1,5 @@
 // The keyboard's shortcuts.
+import unicode
 import widgets/shortcuts { Command }
 import ./game
 import ./rules/cart { Ballast }
@@ -16,8 +17,27 @@ pub const commands: List<Command<Action>> = [
 
 var listener = shortcuts.Listener()
 
+// Some keyboards can't type an s, or need Shift for a digit, so these keys go by their places.
+fn as_on_us_keyboard(event: KeyEvent) -> KeyEvent {
+  if event.code is "Digit1" | "Digit2" | "Digit3" and not event.shift {
+    KeyEvent { ..event, key: event.code["Digit".size..] }
+  } else if event.code == "KeyS" and has_non_latin_letter(event.key) {
+    KeyEvent { ..event, key: "s", shift: false }
+  } else {
+    event
+  }
+}
+
+// On Indian keyboards that key types a vowel, which Unicode counts as a mark.
+fn has_non_latin_letter(typed: Str) -> Bool {
+  typed.chars.any(
+    char => (unicode.is_letter(char) or unicode.mark_category(char) is not none)
+      and unicode.script(char) is not :latin | :common | :inherited
+  )
+}
+
 fn action_for(edit listening: shortcuts.Listener, event: KeyEvent) -> Action? {
-  listening.press(event, commands)
+  listening.press(as_on_us_keyboard(event), commands)
 }
 
 pub fn press(event: KeyEvent) {
