@@ -10,19 +10,19 @@ import ./rules/logbook { Logbook }
 
 with test_tabs
 
-fn open_with(save: Str) -> BrowserTab {
+pub fn open_with(save: Str) -> BrowserTab {
   tab = open_game()
   tab.store(:local, "progress", save)
   tab.reload()
   tab
 }
 
-fn tally(tab: BrowserTab) -> List<Text> { tab.texts(css(".tally strong")) }
+pub fn tally(tab: BrowserTab) -> List<Text> { tab.texts(css(".tally strong")) }
 
 fn message(tab: BrowserTab) -> List<Text> { tab.texts(css(".damage p")) }
 
 // What the list of mines says under each one's name.
-fn standings(tab: BrowserTab) -> List<Text> {
+pub fn standings(tab: BrowserTab) -> List<Text> {
   tab.click(css(".level"))
   found = tab.texts(css(".mines:not(.recent) small"))
   tab.click("Close")
