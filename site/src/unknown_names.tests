@@ -1,7 +1,9 @@
 // What the page does with a save that has a name which the game doesn't know.
+import json
 import test_tabs { BrowserTab, css }
 import ./damage { open_with, standings, tally }
 import ./playing { open_game, shove }
+import ./progress { Progress }
 
 with test_tabs
 
@@ -76,4 +78,102 @@ test "a save with both kinds brings both messages, and each is dismissed by itse
   tab.click("Dismiss")
   tab.reload()
   expect messages(tab).is_empty() and tab.stored(:local, "progress.unread") == save
+}
+
+// This has every name that a mine's entry can have.
+const full_save = """
+  \{"attempts":\{
+    "pay_dirt":\{"shoves":[\{"strength":9,"ballast":"iron"}],"best":7},
+    "S-1":\{
+      "shoves":[\{"strength":30,"ballast":"sand"}],
+      "best":6,"first":8,"wiped":2,"was_damaged":false}},
+  "was_unreadable":false}
+  """
+
+fn entry_in(save: Str, mine: Str) -> Text { json.parse(save).at("attempts").at(mine).json() }
+
+// Returns the save once for each name that it has, with that one misspelled, and once for each
+// object, with a name added.
+fn with_one_unknown_name(save: Str) -> List<Text> {
+  var saves = List<Text>()
+  for at in 0..save.size {
+    if save[at..].starts_with(`":`) { saves.push("{save[..at]}x{save[at..]}") }
+    if save[at] == '{' { saves.push(save[..at + 1] + `"note":{},` + save[at + 1..]) }
+  }
+
+  saves
+}
+
+test "an unknown name anywhere is told, and costs nothing that can still be read" {
+  set_time_limit(2m)
+  save = each(with_one_unknown_name(full_save))
+  tab = open_with(save)
+
+  // This reading skips unknown names. It only fails where a shove has lost one of its own.
+  readable = json.try_decode<Progress>(save)
+  if readable is none {
+    expect messages(tab).size == 1 and messages(tab)[0].ends_with("so that mine starts afresh.")
+    return
+  }
+
+  expect messages(tab) == [partly_unread]
+  tab.click("Dismiss")
+  tab.reload()
+  expect messages(tab).is_empty() and tab.stored(:local, "progress.unread") == save
+  kept = tab.stored(:local, "progress") else panic("dismissing saves")
+  for mine in ["pay_dirt", "S-1"] {
+    expect entry_in(kept, mine) == entry_in(json.encode(readable), mine)
+  }
+}
+
+test "an unknown name anywhere is told beside damage, in the same mine or another" {
+  set_time_limit(2m)
+  damaged = full_save.replace(`"strength":9`, `"strength":61`)
+  save = each(
+    with_one_unknown_name(damaged).filter(
+      one => ["attemptsx", "pay_dirtx", "shovesx", "strengthx", "ballastx"].all(
+        hides_or_is_damage => not one.contains(hides_or_is_damage)
+      )
+    )
+  )
+
+  expect messages(open_with(save))
+    == ["The save for Pay Dirt was damaged, so that mine starts afresh.", partly_unread]
+}
+
+test "a flag that can't be read is told too, though no mine is lost" {
+  tab = open_with(full_save.replace(`"was_unreadable":false`, `"was_unreadable":7`))
+  expect messages(tab) == [partly_unread] and standings(tab)[2] == "★★★ 7 shoves"
+}
+
+test "a message that's still showing outlasts later trouble of the other kind" {
+  (first, from, to, message) = each(
+    ("hello", "shoves", "shove", "The save couldn't be read, so every mine starts afresh."),
+    (`{"x":1}`, `:30`, `:61`, "The save for S-1 was damaged, so that mine starts afresh."),
+  )
+
+  tab = open_with(first)
+  tab.visit("/?mine=S-1")
+  shove(tab, 30)
+  save = tab.stored(:local, "progress") else panic("the shove was saved")
+  tab.store(:local, "progress", save.replace(from, to))
+  tab.reload()
+  expect messages(tab) == [message, partly_unread]
+}
+
+// Each earlier version wrote one of these.
+const old_saves: List<Text> = [
+  `{"attempts":{"first_shift":{"shoves":[SHOVE],"best":3}}}`,
+  `{"attempts":{"first_shift":{"shoves":[SHOVE],"best":3,"was_damaged":false}}}`,
+  `{"attempts":{"first_shift":{"shoves":[SHOVE],"best":3,"was_damaged":false}},"was_unreadable":false}`,
+  `{"attempts":{"first_shift":{"shoves":[SHOVE],"best":3,"wiped":0,"was_damaged":false},"L-9999":{"shoves":[],"best":9,"first":12,"wiped":3,"was_damaged":false}},"was_unreadable":false}`,
+]
+
+test "a save from an earlier version comes back whole, with no message" {
+  tab = open_with(each(old_saves).replace("SHOVE", `{"strength":10,"ballast":"empty"}`))
+  expect messages(tab).is_empty() and standings(tab)[0] == "★★★ 3 shoves"
+  shove(tab, 50)
+  tab.reload()
+  expect messages(tab).is_empty() and tally(tab) == ["2 of 3", "2 shoves"]
+  expect tab.stored(:local, "progress.unread") is none
 }
