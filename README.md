@@ -67,6 +67,13 @@ It's written in Stet, whose pages are experimental. This one has only been tried
 - The old text is kept in the browser, under `progress.unread`.
 - A best score of 1 or more is believed, even if it was edited by hand.
 
+**A name that the game doesn't know, anywhere in the save, costs nothing that can still be read.**
+
+- It brings the message "Part of the save couldn't be read, so some progress may be missing." So does a value that can't be read in one of the save's own flags, outside any mine. The game never guesses what was meant.
+- What's under that name is left out of the next save, and the old text is kept under `progress.unread`, which holds only the latest such text. The message stays until it's dismissed, and doesn't return for the same name.
+- A shove whose `strength` or `ballast` is misspelled isn't a real launch, so that's damage, and is told just as that. A save with both kinds brings both messages, and each is dismissed by itself.
+- A save that this version or an earlier one wrote brings no such message, unless an earlier one had carried a misspelled mine's name over into it.
+
 **A mine is finished once it has a best score,** even if it was started over since.
 
 - "Next mine" goes to the first unfinished mine after this one, going round from the twelfth to the first. When there's none, any of the twelve that's complete shows the ending in place of the button. It never leads back to the same mine, even if a save that was edited by hand has that one complete with no best score.
@@ -124,7 +131,7 @@ It's written in Stet, whose pages are experimental. This one has only been tried
 - The page starts a mine over only after the player has said yes. This one rests on Stet's experimental model of a page.
 - No save, however it was edited, gives a best or first score under 1.
 - In a damaged save, each mine gets just the shoves and scores in its own entry, or none if that one is damaged, whatever the others hold. Finding the entries, and telling which are damaged, are only tested.
-- Dismissing the message about damage changes no mine's shoves or scores.
+- Dismissing either message about the save changes no mine's shoves or scores. No shove, starting over or dismissing of damage takes away the message about a part that couldn't be read. Finding unknown names is only tested.
 - "Next mine" never leads to a finished mine, and skips no unfinished one. There's no next mine just when all the others are finished.
 - "New mine" picks among just the codes of its size with no progress, or all of that size if there are none. What counts as progress, and the pick itself, are only tested.
 
@@ -134,7 +141,7 @@ It's written in Stet, whose pages are experimental. This one has only been tried
 - **They take the game's numbers as given,** and their claims restate the formulas in rules/cart.stet. Those are tested against answers that were worked out separately. Which places count as chambers, and a hint's three shoves and ten notches, are also only tested.
 - **That progress comes back after a reload is only tested.** No proof covers writing the save, the browser's storage, or getting the same shoves and scores back from an undamaged save. Nor does one stop new code from replacing the whole save. These can lose progress with no message:
   - If two tabs shove within about a tenth of a second, one shove may be lost.
-  - A misspelled name in the save, such as `attemps`, isn't taken for damage, and what's under it is ignored.
+  - An edit that leaves a sound save, such as deleting a whole entry or giving it another mine's name, can't be noticed.
   - If the site goes back to a version from before wild mines, that drops their first scores when it saves. A later shove can then set a different one.
 
 ### Checked as it runs
@@ -164,6 +171,7 @@ Each of these would be a panic, and the tests show that none happens in the twel
 - Changing the strength, the ballast or the mine during a ride skips to its end.
 - Progress is saved in the browser, and shared between its tabs. A shove is saved as soon as it's made, so it counts even if the page is reloaded or closed during its ride. The tab that it's made in shows the result only when the ride is over.
 - Each of twenty-four kinds of damage costs just the mines that it's in, through a shove and a reload, and the old text is kept aside. The message names just those mines, and goes from every tab once it's dismissed. It lies over the top of the map, and covers no control.
+- Each name in a save is misspelled in turn, and a name is added to each of its objects, alone and beside damage. The player is told, and keeps the rest. A save in each earlier layout comes back with no message.
 - The sounds play without an error, and the fanfare comes just when the cart rolls into the last chamber. Nobody has listened to them.
 
 ## The code
@@ -176,7 +184,7 @@ It's all in site/src.
 | digging/, levels.stet | The mines, which are dug from fixed seeds when the page is built |
 | code.stet, wild.stet, mine_id.stet | Codes, the wild mines that the page digs from them, and what any mine is known by |
 | shapes/ | The geometry of rails, rock, rides and the dial, and the speedometer's easing |
-| game.stet, address.stet, progress.stet | The page's state, its address, and what's saved |
+| game.stet, address.stet, progress.stet, save_names.stet | The page's state, its address, what's saved, and the names that a save may have |
 | share.stet, copier.stet | What "Share" copies, and the clipboard |
 | hint.stet, jewels.stet, story.stet | Hints, the routes' colors, and the words for a run |
 | units.stet | The numbers that are shown for signs and speeds, in km/h or mph |

@@ -19,7 +19,7 @@ pub fn open_with(save: Str) -> BrowserTab {
 
 pub fn tally(tab: BrowserTab) -> List<Text> { tab.texts(css(".tally strong")) }
 
-fn message(tab: BrowserTab) -> List<Text> { tab.texts(css(".damage p")) }
+fn message(tab: BrowserTab) -> List<Text> { tab.texts(css(".messages p")) }
 
 // What the list of mines says under each one's name.
 pub fn standings(tab: BrowserTab) -> List<Text> {
@@ -167,6 +167,7 @@ fn save_with(bad_entry: Str, damaged: [Level]) -> Text {
 }
 
 fn expect_damage(tab: BrowserTab, damaged: [Level]) {
+  expect message(tab).size == 1
   for level in Level.all {
     expect message(tab)[0].contains(level.title) == damaged.has(level)
   }
@@ -270,7 +271,8 @@ test "the message about an unreadable save is the same after a shove in a wild m
 test "an entry under another spelling of a code belongs to no mine" {
   tab = open_with(`{"attempts":{"m8":null,"M-08":{"shoves":[{"strength":9,"ballast":"iron"}]}}}`)
   tab.visit("/?mine=M-8")
-  expect message(tab).is_empty() and tally(tab)[1] == "0 shoves"
+  expect message(tab) == ["Part of the save couldn't be read, so some progress may be missing."]
+  expect tally(tab)[1] == "0 shoves"
 }
 
 test "damage takes only its own mine off the list, and leaves the rest in their order" {

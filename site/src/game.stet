@@ -16,7 +16,8 @@ const double_click_seconds = 0.35
 const rest_seconds = 0.7
 
 // A slot that can't read its text goes on from its default, and keeps that text aside before it
-// saves over it. So `saved` refuses any damage, and its default is whatever can be salvaged.
+// saves over it. So `saved` refuses any damage or unknown name, and its default is whatever can be
+// salvaged.
 live salvaged = storage.slot("progress", Progress(), from_text: Progress.salvage)
 live saved = storage.slot("progress", @salvaged.value, from_text: Progress.read_intact)
 
@@ -33,6 +34,10 @@ pub fn dismiss_damage() {
   told = @damaged
   change_save(it => for id in told { it.dismiss_damage(id) })
 }
+
+pub live was_partly_unread = @saved.value.was_partly_unread
+
+pub fn dismiss_unread_part() { change_save(it => it.dismiss_unread_part()) }
 
 // A shove is saved as soon as it's made. Until its ride is over, the page goes on showing the
 // progress from before it, so that nothing gives the ending away.

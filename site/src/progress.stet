@@ -1,12 +1,14 @@
 // What's kept between visits. Only the launches are saved, and the colors are worked out from them
 // afresh, so not even a save that was edited by hand can color a notch wrongly.
-import json { Json }
+import json { Json, Node }
 import ./code { Code, MineSize, all_codes }
 import ./levels { Level }
 import ./mine_id { MineId, names_differ }
 import ./rules/cart { Launch }
 import ./rules/logbook { Logbook, is_log_of, is_replay, logs_score_alike }
+import ./save_names { has_unread_part }
 
+// save_names.stet lists the fields of this, of Progress and of a Launch.
 data Attempt {
   shoves: List<Launch> = [],
   // This is the fewest shoves in which the mine has ever been finished.
@@ -36,6 +38,8 @@ pub type Progress {
   attempts: Map<Text, Attempt> = Map(),
   // Nothing says which wild mines an unreadable save had. This is cleared with `was_damaged`.
   was_unreadable: Bool = false,
+  // The save had a part that the game passed over. This is set until that message is dismissed.
+  pub readonly was_partly_unread: Bool = false,
 }
   // A best score is never lost, and never gets worse.
   claim every method {
@@ -55,13 +59,19 @@ pub Progress is Json
 
 pub fn Progress.new() -> Progress { Progress {} }
 
-// Returns none for a save that has any damage.
+// Returns none for a save that has any damage, or any name that the game doesn't know.
 pub fn Progress.read_intact(save: Str) -> Progress? {
   claim if result is some(progress) { has_real_scores(progress) }
 
-  progress = try json.try_decode<Progress>(save)
-  if progress.attempts.all((_, attempt) => attempt.is_sound()) { progress } else { none }
+  progress = json.decode_saved<Progress>(save) catch _ { return none }
+  if progress.attempts.all((name, attempt) => is_mine(name) and attempt.is_sound()) {
+    progress
+  } else {
+    none
+  }
 }
+
+fn is_mine(name: Str) -> Bool { MineId.from_name(name) is not none }
 
 spec fn has_real_scores(progress: Progress) -> Bool {
   every id: MineId {
@@ -73,25 +83,43 @@ spec fn has_real_scores(progress: Progress) -> Bool {
 pub fn Progress.salvage(save: Str) -> Progress {
   claim has_real_scores(result)
 
-  entries = entries_in(save) catch _ {
-    return Progress {
-      attempts: Map.of(Level.all, level => (level.name, after_damage)),
-      was_unreadable: true,
-    }
-  }
+  if Progress.read_intact(save) is some(progress) { return progress }
 
-  Progress.of_entries(entries)
+  // With these options, only bad syntax in an entry stops the others from being found.
+  options = json.Options { allow_duplicates: true, keep_deeper_raw: true }
+  document = json.parse_with(save, options) catch _ { return all_lost() }
+  var progress = Progress.of_mines(document.root()) catch _ { all_lost() }
+  progress.was_partly_unread =
+    has_unread_part(document.root()) or document.at("was_partly_unread").as_bool() == true
+  progress
+}
+
+fn all_lost() -> Progress {
+  Progress {
+    attempts: Map.of(Level.all, level => (level.name, after_damage)),
+    was_unreadable: true,
+  }
+}
+
+fn Progress.of_mines(save: Node) -> Progress {
+  entries = entries_in(save)
+  var progress = Progress.of_entries(entries)
+
+  // The message that every mine was lost stays, unless there's new damage to name.
+  progress.was_unreadable = save.at("was_unreadable").as_bool() == true
+    and entries.all((_, texts) => read_entry(texts) is not none)
+  progress
 }
 
 // The text that the save has for each mine. A damaged save may have more than one.
-fn entries_in(save: Str) -> Map<Text, List<Text>> {
-  // With these options, only bad syntax in an entry stops the others from being found.
-  document = json.parse_with(save, json.Options { allow_duplicates: true, keep_deeper_raw: true })
+fn entries_in(save: Node) -> Map<Text, List<Text>> {
   var entries = Map<Text, List<Text>>()
-  for field in document.root().entries() {
+  for field in save.entries() {
     if field.name != "attempts" or not field.value.has_value() { continue }
     for entry in field.value.entries() {
-      entries.get_or_insert(entry.name, []).push(entry.value.json())
+      if is_mine(entry.name) {
+        entries.get_or_insert(entry.name, []).push(entry.value.json())
+      }
     }
   }
 
@@ -241,8 +269,16 @@ pub fn Progress.dismiss_damage(edit self, id: MineId) {
       and @was_damaged(other) == (other != id and old @was_damaged(other))
   }
 
+  claim @was_partly_unread == old @was_partly_unread
+
   if edit @attempts.get(id.name()) is some(attempt) { attempt.was_damaged = false }
   @was_unreadable = false
+}
+
+pub fn Progress.dismiss_unread_part(edit self) {
+  claim identical(self, Progress { ..old self, was_partly_unread: false })
+
+  @was_partly_unread = false
 }
 
 spec fn is_unchanged(id: MineId, before: Progress, now: Progress) -> Bool {
@@ -253,7 +289,8 @@ spec fn is_unchanged(id: MineId, before: Progress, now: Progress) -> Bool {
 }
 
 spec fn changes_only(id: MineId, before: Progress, now: Progress) -> Bool {
-  every other: MineId { other == id or is_unchanged(other, before, now) }
+  now.was_partly_unread == before.was_partly_unread
+    and every other: MineId { other == id or is_unchanged(other, before, now) }
 }
 
 pub fn Progress.record(edit self, id: MineId, launch: Launch) {

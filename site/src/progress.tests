@@ -68,7 +68,9 @@ test "a long game that's saved after every step scores as a plain tally does" {
       tallies[played].shove(mines[played], launch)
     }
 
-    progress = Progress.read_intact(json.encode(progress)) else panic("play damaged the save")
+    save = json.encode(progress)
+    expect not has_unread_part(json.parse(save).root())
+    progress = Progress.read_intact(save) else panic("play damaged the save")
     for i, tally in tallies {
       expect progress.logbook(mines[i]).score() == tally.score
       expect progress.best(mines[i]) == tally.best and progress.first(mines[i]) == tally.first

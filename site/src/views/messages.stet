@@ -1,4 +1,4 @@
-// Tells the player which mines a damaged save has cost them, or that a link led to no mine.
+// Tells the player what a damaged save has cost them, or that a link led to no mine.
 import icons { Icon }
 import ../game
 import ../mine_id { MineId }
@@ -17,6 +17,11 @@ pub view Messages() {
         } else {
           {wording(game.damaged)}
         }
+      </Message>
+    }
+    if game.was_partly_unread {
+      <Message class="unread" on.dismiss={game.dismiss_unread_part()}>
+        "Part of the save couldn't be read, so some progress may be missing."
       </Message>
     }
   </div>
