@@ -3,6 +3,7 @@
 // A page test can't, since its clock is simulated. Each time is the least of five, so that a busy
 // machine doesn't fail it.
 import { drawn, withTab } from "./support/browser.mjs";
+import { click } from "./support/scenes.mjs";
 
 // To find these again, run `stet eval site/src/wild.stet --cost` on `dig_wild` of each code.
 const slowestCodes = ["S-4627", "M-6180", "L-2599"];
@@ -13,9 +14,6 @@ async function open(tab, code) {
   await tab.visit(`/?mine=${code}`);
   return tab.run(drawn(".chamber", 0));
 }
-
-const click = (tab, target, shown) =>
-  tab.run(`const start = performance.now(); document.querySelector("${target}").click(); ${drawn(shown, "start")}`);
 
 async function timesIn(tab, code, mines) {
   const shoves = ["empty", "sand", "iron"].flatMap((ballast) =>
