@@ -2,7 +2,7 @@
 // Measures the contrast of words in Chromium's pixels, with forced colors, in both themes.
 import assert from "node:assert/strict";
 import { withTab } from "./support/browser.mjs";
-import { click, open, shoves } from "./support/scenes.mjs";
+import { click, open, scenes, shoves, waitFor } from "./support/scenes.mjs";
 
 // Runs in the page. For each piece of text or icon in `within`, the background is the commonest
 // color round it, and the ink is the pixel that's least like that, if its own color is no worse.
@@ -60,13 +60,13 @@ async function measure(picture, within) {
 await withTab(async (tab) => {
   const faults = [];
   for (const theme of ["dark", "light"]) {
-    const features = [{ name: "forced-colors", value: "active" }, { name: "prefers-color-scheme", value: theme }];
+    const media = { "forced-colors": "active", "prefers-color-scheme": theme, "prefers-reduced-motion": "reduce" };
+    const features = Object.entries(media).map(([name, value]) => ({ name, value }));
     await tab.send("Emulation.setEmulatedMedia", { features });
     const resize = (width, height) =>
       tab.send("Emulation.setDeviceMetricsOverride", { width, height, deviceScaleFactor: 2, mobile: false });
 
     async function expectReadable(scene, within) {
-      await tab.run("for (const animation of document.getAnimations()) animation.finish();");
       const { data } = await tab.send("Page.captureScreenshot", { optimizeForSpeed: true });
       const found = await tab.run(`return (${measure})("${data}", ${JSON.stringify(within)});`);
       assert.ok(found.length > 0, `there are no words in ${within}`);
@@ -93,6 +93,22 @@ await withTab(async (tab) => {
     await expectChosen("Notch 19: a stall", "Notches 36–60: Ruby");
     await click(tab, "[aria-label^=Sand]");
     await expectChosen("Sand", "Empty");
+
+    await click(tab, "[aria-label^=Empty]");
+    for (const target of ["[aria-label^=Empty]", ".ranges [aria-current=true]", "#shove", "[aria-label=Help]"]) {
+      const { x, y } = await tab.run(`return document.querySelector("${target}").getBoundingClientRect().toJSON();`);
+      await tab.send("Input.dispatchMouseEvent", { type: "mouseMoved", x: x + 9, y: y + 9 });
+      await expectReadable(`pointing at ${target}`, target);
+    }
+
+    await waitFor(tab, ":popover-open:not(.toasts)");
+    await expectReadable("a tooltip", ":popover-open:not(.toasts)");
+    await click(tab, "#shove", ".rolling");
+    await expectReadable("a ride", ".launcher");
+
+    // This is tall enough for nothing to scroll.
+    await resize(1280, 1500);
+    for (const [scene, show] of Object.entries(scenes)) await expectReadable(scene, await show(tab));
   }
 
   assert.equal(faults.length, 0, [...new Set(faults)].join("\n"));

@@ -1,7 +1,8 @@
 #!/usr/bin/env node
 // Presses the keys of other keyboards in Chromium. A page test can't give a key another place.
 import assert from "node:assert/strict";
-import { drawn, withTab } from "./support/browser.mjs";
+import { withTab } from "./support/browser.mjs";
+import { click, waitFor } from "./support/scenes.mjs";
 
 const [alt, ctrl, meta, shift] = [1, 2, 4, 8];
 
@@ -14,11 +15,11 @@ await withTab(async (tab) => {
     const typed = modifiers & ~shift ? {} : { text: key };
     await tab.send("Input.dispatchKeyEvent", { type: "keyDown", key, code, modifiers, ...typed });
     await tab.send("Input.dispatchKeyEvent", { type: "keyUp", key, code });
-    await tab.run(drawn(".game", "performance.now()"));
+    await waitFor(tab, ".game");
   }
 
   await tab.visit("/");
-  await tab.run(drawn(".chamber", 0));
+  await waitFor(tab, ".chamber");
 
   for (const [key, code, modifiers, ballast] of [
     ["é", "Digit2", 0, "Sand"], // French
@@ -51,7 +52,7 @@ await withTab(async (tab) => {
   }
 
   // Behind the list of mines, and then in its field.
-  await tab.run(`document.querySelector(".level").click(); ${drawn(".mine", "performance.now()")}`);
+  await click(tab, ".level", ".mine");
   for (const focusing of ["", "document.activeElement.blur()", "document.querySelector('#code').focus()"]) {
     await tab.run(focusing);
     await press("ы", "KeyS");
@@ -60,13 +61,13 @@ await withTab(async (tab) => {
   }
 
   assert.equal(await tab.run("return document.querySelector('#code').value"), "ыé");
-  await tab.run("document.querySelector('dialog header button').click()");
+  await click(tab, "dialog header button");
 
   await press("o", "KeyS"); // Dvorak
   assert.deepEqual(await state(), ["Empty", "Shove"]);
   await press("ы", "KeyS"); // Russian
   assert.deepEqual(await state(), ["Empty", "Skip"]);
-  await tab.run(drawn(".ranges", "performance.now()"));
+  await waitFor(tab, ".ranges");
   assert.equal(await text(".headline"), "Notches 20–28: Emerald");
   await press("s", "Semicolon"); // Dvorak
   assert.deepEqual(await state(), ["Empty", "Skip"]);
