@@ -95,6 +95,11 @@ It's written in Stet, whose pages are experimental. This one has only been tried
 - No shortcut acts in the code field, behind a dialog, or with Ctrl, Alt or Meta.
 - The Czech 1 types "+" and the Thai 3 types "-". While the map has the focus those still zoom it, and choose the ballast as they're let go. A key that an input method takes while it's composing is no shortcut. AltGr counts as Alt only where the browser says that it is.
 
+**With forced colors, as in a high-contrast theme, all words and numbers outside the map have a contrast of at least 4.5 to 1,** disabled controls apart.
+
+- They take the theme's own colors, so a theme that a player has made fainter than that stays so. The map and the routes keep the game's colors.
+- The chosen ballast and the marked row have the theme's highlight. The needle is just its tip, so it hides no numeral, and only the stars that were earned are shown.
+
 ## The rules that it keeps
 
 ### Proved
@@ -167,6 +172,7 @@ Each of these would be a panic, and the tests show that none happens in the twel
 - Par is one and a half shoves for each chamber, rounded down. It earns three stars, up to one more shove for each chamber earns two, and any finish earns one.
 - The map, the notice and every control fit without scrolling on fifteen phone and tablet screens, from 320 by 568 up. The report and the list may run on below them, and the list stays put as its rows are chosen.
 - The shortcuts, for some thirty things that a key may type, in each of eight places and with each modifier. French, Czech, Russian and Dvorak keys are also sent to Chromium. No real keyboard has been tried.
+- Contrast is measured in the pixels of Chromium's dark and light forced colors, on each kind of screen and dialog. Windows' own themes haven't been tried.
 - A phone's view moves in for a ride, and any view that's zoomed in keeps the cart in sight, in a tall frame or a wide one.
 - Changing the strength, the ballast or the mine during a ride skips to its end.
 - Progress is saved in the browser, and shared between its tabs. A shove is saved as soon as it's made, so it counts even if the page is reloaded or closed during its ride. The tab that it's made in shows the result only when the ride is over.

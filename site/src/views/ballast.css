@@ -24,3 +24,10 @@ small { color: var(--muted-foreground); white-space: nowrap; }
   button { grid-template-columns: 1fr auto; }
   .strip { grid-column: 1 / -1; height: 0.5rem; }
 }
+
+/* The look gives a chosen button the theme's own text color, which needs its background too. */
+@media (forced-colors: active) {
+  button[aria-pressed="true"] { border-color: Highlight; background: Highlight; }
+  small { color: inherit; }
+  .divider { stroke: currentColor; }
+}

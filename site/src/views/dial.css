@@ -19,4 +19,10 @@ text { text-anchor: middle; dominant-baseline: central; fill: var(--muted-foregr
 .speed { font-size: 13px; letter-spacing: 0; }
 .strength { fill: var(--foreground); font-size: 46px; font-weight: 700; }
 
+/* A theme doesn't reach into a drawing. The needle is just its tip here, so it hides no numeral. */
+@media (forced-colors: active) {
+  text, .strength { fill: CanvasText; }
+  .needle { d: path("M98-8v16L124 0Z"); fill: CanvasText; stroke: Canvas; }
+}
+
 @keyframes light-up { from { stroke: #352b38; } }

@@ -17,3 +17,7 @@ button {
 button:hover { background: #ffffff0d; }
 button[aria-current="true"] { border-color: var(--brass); background: #f2b04a1f; }
 .swatch { width: 100%; height: 0.8rem; }
+
+@media (forced-colors: active) {
+  button[aria-current="true"] { border-color: Highlight; background: Highlight; }
+}

@@ -16,6 +16,11 @@
 .stars { color: #ffffff30; line-height: 1; white-space: nowrap; }
 .earned { color: #ffd23f; }
 
+/* A theme gives every star the same color. */
+@media (forced-colors: active) {
+  .stars > :not(.earned) { visibility: hidden; }
+}
+
 @keyframes celebrate { from { scale: 0; } }
 
 @media (max-width: 66rem) {
