@@ -1,0 +1,109 @@
+#!/usr/bin/env node
+// Lays the page out in small windows and with large text. A page test can't set the text's size.
+import assert from "node:assert/strict";
+import { withTab } from "./support/browser.mjs";
+import { open, shoves } from "./support/scenes.mjs";
+
+// Runs in the page, and lists what's wrong with the layout of `within`.
+function faultsIn(within) {
+  const faults = [];
+  const page = document.documentElement;
+  const boxOf = (selector) => document.querySelector(selector).getBoundingClientRect();
+  const shared = (a, b) => ({
+    left: Math.max(a.left, b.left), right: Math.min(a.right, b.right),
+    top: Math.max(a.top, b.top), bottom: Math.min(a.bottom, b.bottom),
+  });
+  const hasArea = (box) => box.right - box.left > 1 && box.bottom - box.top > 1;
+  const spans = (outer, box) => outer.left - 1 <= box.left && box.right <= outer.right + 1;
+  const holds = (outer, box) => spans(outer, box) && outer.top - 1 <= box.top && box.bottom <= outer.bottom + 1;
+  const across = { left: 0, right: page.clientWidth };
+
+  const [map, frame] = [boxOf(".map"), boxOf(".viewport")];
+  if (map.width < 220) faults.push(`the map is ${map.width} pixels wide`);
+  if (!holds(frame, map) || !spans(across, map)) faults.push("the map is cut off");
+  if (page.scrollWidth > page.clientWidth) faults.push("the page scrolls sideways");
+
+  // This is the part of a box that's left by whatever scrolls round it.
+  function inView(box, element) {
+    for (let outer = element; outer !== page; outer = outer.parentElement) {
+      if (getComputedStyle(outer).overflowY !== "visible") box = shared(box, outer.getBoundingClientRect());
+      if (outer.matches("dialog, .toasts")) break;
+    }
+
+    return box;
+  }
+
+  const pieces = [];
+  for (const element of document.querySelectorAll(`${within}, ${within} *`)) {
+    if (element.closest(".map, .sr-only") || !element.checkVisibility()) continue;
+    const style = getComputedStyle(element), whole = element.getBoundingClientRect();
+    const name = element.ariaLabel ?? (element.className || element.localName);
+    if (/auto|scroll/.test(style.overflowX) && element.scrollWidth > element.clientWidth) {
+      faults.push(`${name} scrolls sideways`);
+    }
+
+    if (element.matches("button")) {
+      if (!spans(across, whole)) faults.push(`${name} is off the side`);
+      pieces.push({ name, element, box: inView(whole, element) });
+    }
+
+    for (const node of element.childNodes) {
+      if (node.nodeType !== Node.TEXT_NODE || !node.data.trim()) continue;
+      const range = new Range();
+      range.selectNode(node);
+      for (const { left, right, top, bottom, height } of range.getClientRects()) {
+        // A line's box is taller than its letters.
+        const line = { left, right, top: top + height / 5, bottom: bottom - height / 5 };
+        const box = inView(line, element), name = `"${node.data}"`;
+        const home = element.closest("button, .notice, header, [role=alert], .toast")?.getBoundingClientRect();
+        if (!hasArea(box)) continue;
+        if (!spans(across, box) || (home && !holds(home, box))) faults.push(`${name} sticks out`);
+        if (!element.closest(".viewport, dialog, .toast") && hasArea(shared(box, frame))) faults.push(`${name} is over the map`);
+        pieces.push({ name, element, box });
+      }
+    }
+  }
+
+  for (const [i, one] of pieces.entries()) {
+    for (const other of pieces.slice(i + 1)) {
+      const isInside = one.element === other.element || (one.element.matches("button") && one.element.contains(other.element));
+      if (!isInside && hasArea(shared(one.box, other.box))) faults.push(`${one.name} runs over ${other.name}`);
+    }
+  }
+
+  return faults;
+}
+
+await withTab(async (tab) => {
+  const faults = [];
+  const setText = (standard) => tab.send("Page.setFontSizes", { fontSizes: { standard } });
+
+  async function expectSound(scene, within, [width, height, text]) {
+    await setText(text);
+    await tab.send("Emulation.setDeviceMetricsOverride", { width, height, deviceScaleFactor: 1, mobile: false });
+    const found = await tab.run(`return (${faultsIn})("${within}");`);
+    if (found.length > 0) faults.push(`${scene}, ${width} by ${height}, ${text}-pixel text: ${[...new Set(found)].join("; ")}`);
+  }
+
+  const features = [{ name: "prefers-reduced-motion", value: "reduce" }];
+  await tab.send("Emulation.setEmulatedMedia", { features });
+
+  const reported = [[360, 340, 16], [455, 217, 16], [667, 375, 24], [568, 320, 24], [320, 568, 24]];
+  for (const address of ["/", "/?mine=L-49"]) {
+    await open(tab, {}, address);
+    for (const window of reported) await expectSound(address, ".game", window);
+  }
+
+  await open(tab, { attempts: { first_shift: shoves(50) } });
+  for (const window of reported) {
+    await expectSound("after a shove", ".game", window);
+    const reached = await tab.run(`
+      const row = document.querySelector(".ranges span");
+      row.scrollIntoView({ block: "center" });
+      const { x, y, height } = row.getBoundingClientRect();
+      return document.elementFromPoint(x + 5, y + height / 2)?.textContent;`);
+    assert.equal(reached, "Notches 36–60: Ruby", `at ${window}`);
+  }
+
+  assert.equal(faults.length, 0, `\n${faults.join("\n")}`);
+});
