@@ -2,7 +2,7 @@
 // Lays the page out in small windows and with large text. A page test can't set the text's size.
 import assert from "node:assert/strict";
 import { withTab } from "./support/browser.mjs";
-import { open, shoves } from "./support/scenes.mjs";
+import { open, scenes, shoves } from "./support/scenes.mjs";
 
 // Runs in the page, and lists what's wrong with the layout of `within`.
 function faultsIn(within) {
@@ -55,7 +55,7 @@ function faultsIn(within) {
         // A line's box is taller than its letters.
         const line = { left, right, top: top + height / 5, bottom: bottom - height / 5 };
         const box = inView(line, element), name = `"${node.data}"`;
-        const home = element.closest("button, .notice, header, [role=alert], .toast")?.getBoundingClientRect();
+        const home = element.closest("button, .notice, header, dialog, [role=alert], .toast")?.getBoundingClientRect();
         if (!hasArea(box)) continue;
         if (!spans(across, box) || (home && !holds(home, box))) faults.push(`${name} sticks out`);
         if (!element.closest(".viewport, dialog, .toast") && hasArea(shared(box, frame))) faults.push(`${name} is over the map`);
@@ -74,12 +74,18 @@ function faultsIn(within) {
   return faults;
 }
 
+// These are the corners of what's promised, and each side of every size at which the layout changes.
+const windows = [16, 24].flatMap((text) => {
+  const changes = [15 * text, 20 * text, 220 + 16 * text, 42 * text, 50 * text];
+  const widths = [320, 568, ...changes.flatMap((width) => [width - 1, width + 1])].filter((width) => width >= 320);
+  return widths.flatMap((width) => [200, 32 * text + 1, width + 1].map((height) => [width, height, text]));
+});
+
 await withTab(async (tab) => {
   const faults = [];
-  const setText = (standard) => tab.send("Page.setFontSizes", { fontSizes: { standard } });
 
   async function expectSound(scene, within, [width, height, text]) {
-    await setText(text);
+    await tab.send("Page.setFontSizes", { fontSizes: { standard: text } });
     await tab.send("Emulation.setDeviceMetricsOverride", { width, height, deviceScaleFactor: 1, mobile: false });
     const found = await tab.run(`return (${faultsIn})("${within}");`);
     if (found.length > 0) faults.push(`${scene}, ${width} by ${height}, ${text}-pixel text: ${[...new Set(found)].join("; ")}`);
@@ -103,6 +109,11 @@ await withTab(async (tab) => {
       const { x, y, height } = row.getBoundingClientRect();
       return document.elementFromPoint(x + 5, y + height / 2)?.textContent;`);
     assert.equal(reached, "Notches 36–60: Ruby", `at ${window}`);
+  }
+
+  for (const [scene, show] of Object.entries(scenes)) {
+    const within = await show(tab);
+    for (const window of windows) await expectSound(scene, within, window);
   }
 
   assert.equal(faults.length, 0, `\n${faults.join("\n")}`);
