@@ -6,7 +6,7 @@ Turn the dial to a strength, pick a ballast, and press **Shove**. After the run,
 
     stet run --watch    # serves the page, and prints its address
     stet test           # some of the tests need Chromium
-    stet test --scripts # also times the built site, and tries other keyboards on it
+    stet test --scripts # also times the built site, and tries keyboards, windows and high contrast
     stet prove
     stet release        # writes the site to site/dist
 
@@ -95,6 +95,11 @@ It's written in Stet, whose pages are experimental. This one has only been tried
 - No shortcut acts in the code field, behind a dialog, or with Ctrl, Alt or Meta.
 - The Czech 1 types "+" and the Thai 3 types "-". While the map has the focus those still zoom it, and choose the ballast as they're let go. A key that an input method takes while it's composing is no shortcut. AltGr counts as Alt only where the browser says that it is.
 
+**In any window from 320 wide and 200 high, with text from 16 to 24 pixels, the whole map is drawn at least 220 pixels wide.** No words run over others, and nothing scrolls sideways.
+
+- The panel narrows to leave the map that room, and goes under it in a window that's narrower than 476 pixels, or 604 with the largest text. Where that isn't enough, the page scrolls up and down.
+- The game's title may be cut short. The messages, a toast and the zoom buttons still lie over the map, and a long message scrolls in its box. A view that's zoomed in, as a phone's is for a ride, shows only part of the map.
+
 **With forced colors, as in a high-contrast theme, all words and numbers outside the map have a contrast of at least 4.5 to 1,** disabled controls apart.
 
 - They take the theme's own colors, so a theme that a player has made fainter than that stays so. The map and the routes keep the game's colors.
@@ -171,6 +176,7 @@ Each of these would be a panic, and the tests show that none happens in the twel
 - The twelve's layouts, routes and pars are still the ones in surveys.txt.
 - Par is one and a half shoves for each chamber, rounded down. It earns three stars, up to one more shove for each chamber earns two, and any finish earns one.
 - The map, the notice and every control fit without scrolling on fifteen phone and tablet screens, from 320 by 568 up. The report and the list may run on below them, and the list stays put as its rows are chosen.
+- The map's width, overlapping words and sideways scrolling are checked on each kind of screen and dialog, with text of 16 and 24 pixels, in the smallest window and on each side of the widths at which the layout changes. Other fonts wrap differently, and haven't been tried. Labels within the map aren't compared with each other.
 - The shortcuts, for some thirty things that a key may type, in each of eight places and with each modifier. French, Czech, Russian and Dvorak keys are also sent to Chromium. No real keyboard has been tried.
 - Contrast is measured in the pixels of Chromium's dark and light forced colors, on each kind of screen and dialog. Windows' own themes haven't been tried.
 - A phone's view moves in for a ride, and any view that's zoomed in keeps the cart in sight, in a tall frame or a wide one.
@@ -182,7 +188,7 @@ Each of these would be a panic, and the tests show that none happens in the twel
 
 ## The code
 
-It's all in site/src.
+It's all in site/src. The scripts in test/ drive the built site in Chromium, with the helpers in test/support.
 
 | Where | What it has |
 |-|-|
@@ -198,4 +204,4 @@ It's all in site/src.
 
 A change to digging/ or to the physics can dig different mines, which would then lie under players' saved shoves and best scores. surveys.tests and wild.tests fail if that happens, and say what to do. The page tests know the first mine's answers, which are listed in playing.tests.
 
-The page uses Stet's look, with its segmented buttons for the unit, and its icons, dialogs, tooltips and shortcuts, a toast for "Share", and extra/zoomable for the map. A hint, a win and the messages about damage and bad links aren't toasts, since they should stay in view and not cover the controls or the list of mines. It leaves out widgets/tabs, since twelve mines with their sketches don't fit in a row, and extra/data_table, since the list of ranges is one column of buttons in a fixed order.
+The page uses Stet's look, with its segmented buttons for the unit, and its icons, dialogs, tooltips and shortcuts, a toast for "Share", and extra/zoomable for the map. A hint, a win and the messages about the save and bad links aren't toasts, since they should stay in view and not cover the controls or the list of mines. It leaves out widgets/tabs, since twelve mines with their sketches don't fit in a row, and extra/data_table, since the list of ranges is one column of buttons in a fixed order.

@@ -76,7 +76,7 @@ function faultsIn(within) {
 
 // These are the corners of what's promised, and each side of every size at which the layout changes.
 const windows = [16, 24].flatMap((text) => {
-  const changes = [15 * text, 20 * text, 220 + 16 * text, 42 * text, 50 * text];
+  const changes = [15 * text, 18.25 * text, 220 + 16 * text, 42 * text, 50 * text];
   const widths = [320, 568, ...changes.flatMap((width) => [width - 1, width + 1])].filter((width) => width >= 320);
   return widths.flatMap((width) => [200, 32 * text + 1, width + 1].map((height) => [width, height, text]));
 });

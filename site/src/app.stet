@@ -10,6 +10,7 @@ import ./views/score { Notice }
 import ./views/top_bar { TopBar }
 import ./game
 import ./progress { Progress }
+import ./shapes/rock { map_size }
 
 with Copier = BrowserCopier {}
 
@@ -17,9 +18,11 @@ with Copier = BrowserCopier {}
 claim before Progress.start_over(_, _) { dialog.confirm returned true }
 
 view Page() {
+  live map = map_size(game.mine.maze)
+
   <div class="game dark" on.keydown={keys.press(event)}>
     <TopBar/>
-    <main>
+    <main style.--map-height-per-width={@map.y / @map.x}>
       <div class="stage">
         <div class="viewport"><MineMap key={game.here.name()}/><Messages/></div>
         <Notice/>

@@ -57,6 +57,7 @@ fn expect_fit(tab: BrowserTab) {
     tab.resize(width, height)
     expect not tab.overflows_horizontally(css("html"))
     expect tab.bounding_box(css(".viewport")).height >= 140.0
+    expect tab.bounding_box(css(".map")).width >= 220.0
     for box in tab.bounding_boxes(css("button:not(.ranges *), .face, .tally, .notice > *")) {
       expect 0.0 <= box.x and box.x + box.width <= F64(width)
       expect 0.0 <= box.y and box.y + box.height <= F64(height)
@@ -116,6 +117,14 @@ test "on any small screen, the longest message about damage covers no control" {
       expect not box.overlaps(message)
     }
   }
+}
+
+test "on any small screen, the message about an unknown name fits beside one about damage" {
+  set_time_limit(2m)
+  tab = open_game()
+  tab.store(:local, "progress", `{"attempts":{"long_drop":null},"note":1}`)
+  expect tab.count(css("[role='alert']")) == 2
+  expect_fit(tab)
 }
 
 test "random clicking, typing and reloading never breaks the page" {

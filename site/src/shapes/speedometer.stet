@@ -29,6 +29,7 @@ fn easing(step: Step) -> Int { step * step * (3 * steps_per_leg - 2 * step) }
 
 pub proof fn never_turns_back(meter: Speedometer, unit: Unit, earlier: Step, later: Step) {
   require earlier <= later
+
   spec (before, now) = (meter.reading(unit, earlier), meter.reading(unit, later))
   spec arrives_with = meter.arriving.reading(unit)
   claim before <= now <= arrives_with or before >= now >= arrives_with

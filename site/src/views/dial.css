@@ -1,8 +1,13 @@
-.dial { position: relative; border-radius: var(--radius); }
+.dial { container-type: inline-size; position: relative; border-radius: var(--radius); }
 .dial:has(input:focus-visible) { outline: 2px solid var(--ring); }
 .face { display: block; width: 100%; cursor: pointer; touch-action: none; user-select: none; }
 .nudges { position: relative; display: flex; gap: 0.5rem; width: fit-content; margin: -11% auto 0; }
 .nudges button { border-radius: 50%; touch-action: manipulation; }
+
+/* The buttons no longer fit between the dial's ends. */
+@container (width < 10.5rem) {
+  .nudges { margin-top: 0; }
+}
 
 .notch { stroke-width: 5.8; }
 .untried { stroke: #352b38; }

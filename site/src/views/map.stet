@@ -36,8 +36,8 @@ pub view MineMap() {
     }
   }
 
-  // The map keeps a press of + or - for its own zoom, but those are also the Czech 1 and the Thai 3.
-  // So if the page's shortcuts didn't get the press, they get the release.
+  // The map keeps a press of + or - for its own zoom, but those are also the Czech 1 and the
+  // Thai 3. So if the page's shortcuts didn't get the press, they get the release.
   var was_press_passed_on = false
 
   fn pass_on_release(event: KeyEvent) {

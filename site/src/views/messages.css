@@ -1,9 +1,9 @@
 /* They lie over the top of the map, so they move no control, and stop short of the zoom buttons. */
-.messages { position: absolute; inset: 0.4rem 0.4rem 2.9rem; display: flex; flex-direction: column; align-items: center; gap: 0.2rem; pointer-events: none; }
+.messages { position: absolute; inset: 0.4rem 0.4rem 2.9rem; display: flex; flex-direction: column; align-items: center; gap: 0.2rem; overflow-y: auto; pointer-events: none; }
 [role="alert"] {
   display: flex;
   align-items: center;
-  min-height: 0;
+  min-height: 2.5rem;
   border: 1px solid var(--brass);
   border-radius: var(--radius);
   background: var(--card);

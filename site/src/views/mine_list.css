@@ -1,5 +1,5 @@
 .mine-list { width: 50rem; max-width: calc(100vw - 1.5rem); }
-.mines { display: grid; grid-template-columns: repeat(auto-fill, minmax(min(10rem, 45%), 1fr)); gap: 0.6rem; }
+.mines { display: grid; grid-template-columns: repeat(auto-fill, minmax(clamp(6rem, 45%, 10rem), 1fr)); gap: 0.6rem; }
 .mine { display: grid; grid-template-columns: 100%; gap: 0.1rem; padding: 0.6rem; border: 1px solid var(--border); border-radius: var(--radius); background: var(--background); text-align: start; }
 .mine:hover, .mine.current { border-color: var(--brass); }
 small { color: var(--muted-foreground); }

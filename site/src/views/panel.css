@@ -1,19 +1,23 @@
 .panel { display: flex; flex-direction: column; gap: 0.8rem; padding: 0.9rem 1.1rem; overflow-y: auto; border-left: 1px solid var(--border); }
 .settings { display: grid; gap: 0.4rem; }
-.launcher { display: flex; flex: none; gap: 0.8rem; }
+.launcher { display: flex; flex: none; flex-wrap: wrap; gap: 0.8rem; }
 .shove { flex: 1; min-height: 3rem; font-size: 1.15rem; font-weight: 700; }
 .segmented [aria-pressed="true"] { box-shadow: inset 0 0 0 1px var(--brass); font-weight: 700; }
 
 /* The report and the list scroll under the controls, wherever there's room for that. */
 .findings { flex: 1 0 9rem; margin: 0 -1.1rem -0.9rem; padding: 0 1.1rem 0.3rem; overflow-y: auto; }
 
-@media (max-width: 66rem) and (orientation: portrait), (max-height: 32rem) {
+@media (max-width: 66rem) and (orientation: portrait), (width < calc(220px + 16rem)), (max-height: 32rem) {
   .panel { gap: 0.6rem; padding: 0.5rem 0.7rem; }
   .settings { grid-template-columns: minmax(0, 20rem) minmax(7.5rem, 1fr); align-items: end; }
   .findings { flex: initial; margin: 0; padding: 0; overflow-y: visible; }
 }
 
-@media (max-width: 66rem) and (orientation: portrait) {
+@media (width < 15rem) {
+  .settings { grid-template-columns: minmax(0, 1fr); }
+}
+
+@media (max-width: 66rem) and (orientation: portrait), (width < calc(220px + 16rem)) {
   .panel { overflow-y: visible; border-top: 1px solid var(--border); border-left: 0; }
 
   /* The report and the list run on below the screen, and take no room from the map. */

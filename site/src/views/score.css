@@ -38,7 +38,12 @@
   .offer { min-height: 1.75rem; padding-block: 0; font-size: 0.8rem; }
 }
 
-@media (max-width: 42rem) and (orientation: landscape) {
+@media (max-width: 42rem) and (orientation: landscape), (width < 18.25rem) {
   .notice { padding-inline: 0.5rem; }
   .won { flex-wrap: wrap; gap: 0.3rem 0.6rem; text-align: center; }
+}
+
+/* A very short window needs the room for the map. */
+@media (max-height: 21rem) {
+  .notice { min-height: 0; padding-block: 0.15rem; line-height: 1.25; }
 }
