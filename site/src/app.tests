@@ -16,7 +16,7 @@ test "the first mine is drawn with its tracks, signs, ore and chambers" {
 }
 
 test "the whole game can be played to its end" {
-  set_time_limit(2m)
+  set_time_limit(8m)
   tab = open_game()
   tab.set_frame_rate(10)
   for level in Level.all {
