@@ -64,6 +64,7 @@ function faultsIn(within) {
     }
   }
 
+  if (pieces.length === 0) faults.push(`there's nothing in ${within}`);
   for (const [i, one] of pieces.entries()) {
     for (const other of pieces.slice(i + 1)) {
       const isInside = one.element === other.element || (one.element.matches("button") && one.element.contains(other.element));
@@ -74,9 +75,9 @@ function faultsIn(within) {
   return faults;
 }
 
-// These are the corners of what's promised, and each side of every size at which the layout changes.
+// These are the corners of what's promised, and each side of the widths at which the layout changes.
 const windows = [16, 24].flatMap((text) => {
-  const changes = [15 * text, 18.25 * text, 220 + 16 * text, 42 * text, 50 * text];
+  const changes = [15 * text, 18.25 * text, 220 + 16 * text, 42 * text, 50 * text, 66 * text];
   const widths = [320, 568, ...changes.flatMap((width) => [width - 1, width + 1])].filter((width) => width >= 320);
   return widths.flatMap((width) => [200, 32 * text + 1, width + 1].map((height) => [width, height, text]));
 });

@@ -83,7 +83,10 @@ export const scenes = {
   },
   async "a link that's copied"(tab) {
     await open(tab, {}, "/?mine=S-1");
-    await tab.run("navigator.clipboard.writeText = async () => {}; window.setTimeout = ((set) => (call, ms) => ms > 2000 || set(call, ms))(setTimeout);");
+    await tab.run("navigator.clipboard.writeText = async () => {};");
+
+    // Long timers are dropped, so that the toast stays while it's measured.
+    await tab.run("const set = setTimeout; window.setTimeout = (call, ms) => ms > 2000 || set(call, ms);");
     await click(tab, "[aria-label=Share]", ".toast");
     return ".toast";
   },
