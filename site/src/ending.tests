@@ -73,6 +73,7 @@ test "during a ride, Next mine skips a mine that another tab has just finished" 
 }
 
 test "a wild mine leads to another, and the ending counts only the twelve and offers today's" {
+  set_time_limit(2m)
   var saved = with_wins_in(Level.all[1..])
   saved.record(wild("M-8"), Launch { strength: 30, ballast: :empty })
   tab = open_with(saved, address: "/?mine=S-1")

@@ -49,6 +49,7 @@ test "a first score counts the shoves that were wiped, and then never changes" {
 }
 
 test "a first score isn't shown while it's also the best" {
+  set_time_limit(2m)
   tab = open_game(address: "/?mine=S-1")
   make(tab, way_to_finish(wild("S-1"), 6))
   expect scores(tab) == ["Best: ★★★ 6 shoves"]

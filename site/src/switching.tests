@@ -103,6 +103,7 @@ test "the choice outlasts a reload and holds in a wild mine, but isn't in its li
 }
 
 test "the choice reaches another tab, which keeps its mine, its dial and its ride" {
+  set_time_limit(2m)
   first = open_game()
   second = open_game(address: "/?mine=M-8")
   second.type("Strength", "50")

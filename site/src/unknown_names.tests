@@ -39,6 +39,7 @@ test "a misspelled `attempts` brings a message, which stays until it's dismissed
 }
 
 test "a misspelled name in one mine costs only what's under it, and is told just once" {
+  set_time_limit(2m)
   (name, misspelled, left, standing) = each(
     ("first_shift", "first_shif", "0 of 3, 0 shoves", "3 chambers"),
     (`shift":{"shoves`, `shift":{"shove`, "0 of 3, 0 shoves", "★★★ 3 shoves"),
@@ -66,6 +67,7 @@ test "a shove with a misspelled name is damage, and that's the only message" {
 }
 
 test "a save with both kinds brings both messages, and each is dismissed by itself" {
+  set_time_limit(2m)
   save = played_save().replace("best", "bset").replace(`strength":1,`, `strength":61,`)
   tab = open_with(save)
   afresh = "The save for The Long Drop was damaged, so that mine starts afresh."

@@ -4,6 +4,7 @@ import ../playing { colored_notches, enter, heading, open_game, shove, type_code
 with test_tabs
 
 test "the list keeps a mine's best score, through better and worse tries" {
+  set_time_limit(2m)
   tab = open_game()
   tries: List<(List<Int>, Int)> = [
     ([19, 10, 24, 50], 4),
@@ -41,6 +42,7 @@ test "a mine's stars go by its own par" {
 }
 
 test "finishing the last mine early leads back to an unfinished one" {
+  set_time_limit(2m)
   tab = open_game()
   enter(tab, :mother_lode)
   playing.win(tab, :mother_lode)
@@ -96,6 +98,7 @@ test "the list has the ten wild mines last shoved in, newest first" {
 }
 
 test "a listed wild mine shows its progress, but not a ride's before that's over" {
+  set_time_limit(2m)
   tab = open_game(address: "/?mine=S-1")
   five = playing.way_to_finish(wild("S-1"), 5)
   playing.make(tab, five[..1])

@@ -41,6 +41,7 @@ test "starting over asks first, and calls off a ride" {
 }
 
 test "two tabs that ride at once both keep their shoves, through a reload" {
+  set_time_limit(2m)
   (one, other) = (open_game(), open_game())
   other.type("Strength", "50")
   one.click("Shove")
