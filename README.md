@@ -97,7 +97,7 @@ It's written in Stet, whose pages are experimental. This one has only been tried
 
 **In any window from 320 wide and 200 high, with text from 16 to 24 pixels, the whole map is drawn at least 220 pixels wide.** No words run over others, and nothing scrolls sideways.
 
-- The panel narrows to leave the map that room, and goes under it in a window that's narrower than 476 pixels, or 604 with the largest text. Where that isn't enough, the page scrolls up and down.
+- The panel narrows to leave the map that room, and goes under it in a window that's narrower than 476 pixels, or 604 with the largest text. Where that isn't enough, as at 460 by 340, or at 568 by 280 after a win in a large mine, the page scrolls up and down and the map doesn't shrink.
 - The game's title may be cut short. The messages, a toast and the zoom buttons still lie over the map, and a long message scrolls in its box. A view that's zoomed in, as a phone's is for a ride, shows only part of the map.
 
 **With forced colors, as in a high-contrast theme, all words and numbers outside the map have a contrast of at least 4.5 to 1,** disabled controls apart.
@@ -141,7 +141,7 @@ It's written in Stet, whose pages are experimental. This one has only been tried
 - The page starts a mine over only after the player has said yes. This one rests on Stet's experimental model of a page.
 - No save, however it was edited, gives a best or first score under 1.
 - In a damaged save, each mine gets just the shoves and scores in its own entry, or none if that one is damaged, whatever the others hold. Finding the entries, and telling which are damaged, are only tested.
-- Dismissing either message about the save changes no mine's shoves or scores. No shove, starting over or dismissing of damage takes away the message about a part that couldn't be read. Finding unknown names is only tested.
+- Dismissing either message about the save changes no mine's shoves or scores. No shove, starting over or dismissing of damage clears the save's note that a part couldn't be read. Finding unknown names, and showing the message, are only tested.
 - "Next mine" never leads to a finished mine, and skips no unfinished one. There's no next mine just when all the others are finished.
 - "New mine" picks among just the codes of its size with no progress, or all of that size if there are none. What counts as progress, and the pick itself, are only tested.
 
