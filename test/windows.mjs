@@ -85,15 +85,37 @@ const windows = [16, 24].flatMap((text) => {
 await withTab(async (tab) => {
   const faults = [];
 
-  async function expectSound(scene, within, [width, height, text]) {
+  async function resize(width, height, text) {
     await tab.send("Page.setFontSizes", { fontSizes: { standard: text } });
     await tab.send("Emulation.setDeviceMetricsOverride", { width, height, deviceScaleFactor: 1, mobile: false });
+  }
+
+  async function expectSound(scene, within, [width, height, text]) {
+    await resize(width, height, text);
     const found = await tab.run(`return (${faultsIn})("${within}");`);
     if (found.length > 0) faults.push(`${scene}, ${width} by ${height}, ${text}-pixel text: ${[...new Set(found)].join("; ")}`);
   }
 
   const features = [{ name: "prefers-reduced-motion", value: "reduce" }];
   await tab.send("Emulation.setEmulatedMedia", { features });
+
+  // The panel's own styles have to agree with where it is, so its border is on the map's side.
+  await open(tab, {});
+  for (const [width, height, text, place] of [
+    [475, 400, 16, "under"], [476, 400, 16, "beside"], [603, 400, 24, "under"], [604, 400, 24, "beside"],
+    [1056, 1100, 16, "under"], [1057, 1100, 16, "beside"], [1056, 1000, 16, "beside"],
+  ]) {
+    await resize(width, height, text);
+    const found = await tab.run(`
+      const [map, panel] = [".viewport", ".panel"].map((part) => document.querySelector(part).getBoundingClientRect());
+      const { borderTopWidth, borderLeftWidth } = getComputedStyle(document.querySelector(".panel"));
+      return {
+        under: [panel.top >= map.bottom, borderTopWidth === "1px"],
+        beside: [panel.left >= map.right, borderLeftWidth === "1px"],
+      };`);
+    const expected = { under: [false, false], beside: [false, false], [place]: [true, true] };
+    assert.deepEqual(found, expected, `at ${width} by ${height}, with ${text}-pixel text`);
+  }
 
   const reported = [[360, 340, 16], [455, 217, 16], [667, 375, 24], [568, 320, 24], [320, 568, 24]];
   for (const address of ["/", "/?mine=L-49"]) {

@@ -60,3 +60,12 @@ test "two tabs that ride at once in wild mines both keep their shoves" {
   wait(15s)
   expect one.is_visible("2 shoves") and same.is_visible("2 shoves") and other.is_visible("1 shove")
 }
+
+test "with no code, the mine last entered opens, or else First Shift with no message" {
+  tab = open_game()
+  kept = each(`"M-8"`, `"m8"`, `"nowhere"`, "7", "M-8")
+  tab.store(:local, "level", kept)
+  tab.visit("/")
+  expect heading(tab) == (if kept == `"M-8"` { "M-8" } else { "1. First Shift" })
+  expect tab.count(css("[role='alert']")) == 0
+}

@@ -177,3 +177,22 @@ test "on any small screen, the ways into a wild mine fit across the list" {
     expect not tab.overflows_horizontally(css("html, dialog, .mine, .ways-in"))
   }
 }
+
+test "three shoves win First Shift, and a later one is kept but leaves the score alone" {
+  set_time_limit(2m)
+  tab = open_game()
+  for strength in [24, 10, 50] { playing.shove(tab, strength) }
+  expect tab.is_visible("Every chamber visited, in 3 shoves!")
+  expect tab.count(css(".won .earned")) == 3
+
+  playing.load(tab, :sand)
+  playing.shove(tab, 30)
+  expect tab.texts(css(".headline")) == ["Notches 28–39: Emerald"]
+  expect tab.texts(css(".report li"))
+    == ["Fork 28 fast way at 30 km/h", "Fork 37 slow way at 29 km/h", "Fork 17 fast way at 32 km/h"]
+
+  tab.reload()
+  playing.load(tab, :sand)
+  expect playing.rows(tab) == ["Notches 28–39: Emerald"]
+  expect tab.is_visible("3 shoves") and tab.count(css(".won .earned")) == 3
+}

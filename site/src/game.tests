@@ -123,3 +123,29 @@ test "every shove counts however its ride ends, and doesn't show until then" {
   expect after.stored(:local, "progress") == json.encode(made)
   expect shown_score(after) == made.logbook(:level(:first_shift)).score().with_noun("shove")
 }
+
+test "Start over is only enabled while there's a shove on show" {
+  tab = open_game()
+  expect tab.is_disabled("Start over")
+  tab.click("Shove")
+  wait(1s)
+  expect tab.is_visible("Skip") and tab.is_disabled("Start over")
+  wait(10s)
+  expect not tab.is_disabled("Start over")
+  expect tab.stored(:local, "progress")
+    == `{"attempts":{"first_shift":{"shoves":[{"strength":24,"ballast":"empty"}],"wiped":0,"was_damaged":false}},"was_unreadable":false,"was_partly_unread":false}`
+  playing.start_over(tab)
+  expect tab.is_disabled("Start over")
+}
+
+test "the dial keeps its setting in another mine, but not through a reload" {
+  tab = open_game()
+  playing.load(tab, :iron)
+  tab.type("Strength", "40")
+  playing.enter(tab, :pay_dirt)
+  expect playing.loaded(tab) == "Iron" and tab.value("Strength") == "40"
+  expect tab.texts(css(".headline")) == ["Notch 40: not tried yet"]
+  tab.reload()
+  expect playing.heading(tab) == "3. Pay Dirt"
+  expect playing.loaded(tab) == "Empty" and tab.value("Strength") == "24"
+}

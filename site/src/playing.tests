@@ -112,6 +112,10 @@ pub fn tally(tab: BrowserTab) -> Text { tab.texts(css(".tally span")).join("; ")
 
 pub fn load(tab: BrowserTab, ballast: Ballast) { tab.click("{ballast.label}, {ballast.weight} kg") }
 
+pub fn loaded(tab: BrowserTab) -> Text {
+  tab.texts(css(".ballasts [aria-pressed='true'] strong")).join(" and ")
+}
+
 pub fn colored_notches(tab: BrowserTab) -> List<Int> {
   notches(1, 60).filter(notch => tab.count(css(".notch.colored[data-notch='{notch}']")) == 1)
 }

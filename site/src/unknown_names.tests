@@ -179,3 +179,14 @@ test "a save from an earlier version comes back whole, with no message" {
   expect messages(tab).is_empty() and tally(tab) == ["2 of 3", "2 shoves"]
   expect tab.stored(:local, "progress.unread") is none
 }
+
+test "all three messages come in order, and only the two about the save outlast a reload" {
+  tab = open_with(`{"attempts":{"S-1":null,"pay_dirt":null,"L-2":7,"first_shift":null},"note":1}`)
+  tab.visit("/?mine=X-5")
+  bad_link = "The link's code isn't a mine. A code looks like M-42."
+  afresh =
+    "The saves for First Shift, Pay Dirt, S-1 and L-2 were damaged, so those mines start afresh."
+  expect messages(tab) == [bad_link, afresh, partly_unread]
+  tab.reload()
+  expect messages(tab) == [afresh, partly_unread]
+}

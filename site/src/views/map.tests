@@ -24,6 +24,25 @@ test "the arrow keys pan a map that's zoomed in, and leave the dial alone" {
   expect tab.value("Strength") == "24"
 }
 
+test "the arrow keys go to the map while + has it zoomed in, and to the dial again after -" {
+  tab = open_game()
+  playing.load(tab, :sand)
+  tab.focus("Map")
+  for (key, strength, moves_map) in [
+    ("right", "25", false),
+    ("+", "25", true),
+    ("right", "25", true),
+    ("-", "25", true),
+    ("right", "26", false),
+  ] {
+    before = tab.bounding_box(css(".rails")).x
+    tab.press(key)
+    wait(1s)
+    expect (tab.bounding_box(css(".rails")).x != before) == moves_map
+    expect tab.value("Strength") == strength and playing.loaded(tab) == "Sand"
+  }
+}
+
 test "the arrows are on a fork's fast branch" {
   tab = open_game()
 
