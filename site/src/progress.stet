@@ -8,6 +8,8 @@ import ./rules/cart { Launch }
 import ./rules/logbook { Logbook, is_log_of, is_replay, logs_score_alike }
 import ./save_names { has_unread_part }
 
+part progress/picking
+
 // save_names.stet lists the fields of this, of Progress and of a Launch.
 data Attempt {
   shoves: List<Launch> = [],
@@ -184,59 +186,12 @@ pub fn Progress.first(self, id: MineId) -> Int? { (try @attempts.get(id.name()))
 
 fn Progress.wiped(self, id: MineId) -> Int { @attempts.get(id.name())?.wiped else 0 }
 
-// A mine is finished once it has a best score. After the twelfth comes the first.
-pub fn Progress.next_unfinished(self, here: Level) -> Level? {
-  claim (result is none) == every other: Level { other == here or @best(:level(other)) is not none }
-  claim if result is some(next) { next != here and @best(:level(next)) is none }
-  claim if result is some(next) {
-    every skipped: Level {
-      if 0 < steps_to(skipped, here) < steps_to(next, here) { @best(:level(skipped)) is not none }
-    }
-  }
-
-  Level.all.first_where(other => other.number() > here.number() and @best(:level(other)) is none)
-    else Level.all.first_where(
-      other => other.number() < here.number() and @best(:level(other)) is none
-    )
+// These are in the order of their entries.
+fn Progress.wild_mines_where(self, is_wanted: fn(Attempt) -> Bool) -> List<Code> {
+  @attempts.filter_map((name, attempt) => if is_wanted(attempt) { code_named(name) } else { none })
 }
 
-spec fn steps_to(there: Level, here: Level) -> Int {
-  (Int(there) - Int(here)).floor_mod(Level.all.size)
-}
-
-// A mine that was started over still has progress, and one that damage has wiped has none.
-fn Attempt.has_progress(self) -> Bool {
-  not @shoves.is_empty() or @best is not none or @first is not none or @wiped > 0
-}
-
-fn Progress.has_progress(self, code: Code) -> Bool {
-  @attempts.get(code.name())?.has_progress() else false
-}
-
-const most_recent = 10
-
-// These are the wild mines that were last shoved in, newest first.
-pub fn Progress.recent(self) -> List<Code> {
-  played = @attempts.filter_map((name, attempt) => if attempt.has_progress() {
-    code_named(name)
-  } else {
-    none
-  })
-
-  played[max(0, played.size - most_recent)..].reversed()
-}
-
-// "New mine" picks among these.
-pub fn Progress.new_codes(self, size: MineSize) -> List<Code> {
-  spec is_all_played = every code: Code { code.size != size or @has_progress(code) }
-  claim not result.is_empty()
-  claim every code: Code {
-    result.has(code) == (code.size == size and (is_all_played or not @has_progress(code)))
-  }
-
-  unplayed = all_codes(size).filter(code => not @has_progress(code))
-  if unplayed.is_empty() { all_codes(size) } else { unplayed }
-}
+fn code_named(name: Str) -> Code? { MineId.from_name(name)?.code() }
 
 pub fn Progress.was_damaged(self, id: MineId) -> Bool {
   @attempts.get(id.name())?.was_damaged else false
@@ -244,17 +199,10 @@ pub fn Progress.was_damaged(self, id: MineId) -> Bool {
 
 // The twelve come first, in their order.
 pub fn Progress.damaged(self) -> List<MineId> {
-  wild = @attempts.filter_map((name, attempt) => if attempt.was_damaged {
-    code_named(name)
-  } else {
-    none
-  })
-
+  wild = @wild_mines_where(attempt => attempt.was_damaged)
   Level.all.map(level => MineId.level(level)).filter(id => @was_damaged(id))
     + wild.map(code => MineId.wild(code))
 }
-
-fn code_named(name: Str) -> Code? { MineId.from_name(name)?.code() }
 
 // Whether the damage spared no mine. A wild one with no entry had nothing to lose.
 pub fn Progress.was_all_lost(self) -> Bool {
@@ -331,7 +279,7 @@ pub fn Progress.record(edit self, id: MineId, launch: Launch) {
     if id is :wild(_) and attempt.first is none { attempt.first = attempt.wiped + book.score() }
   }
 
-  // The entry moves to the end.
+  // The entry moves to the end, which is how `recent` knows the mines that were last shoved in.
   @attempts.retain((other, _) => other != name)
   @attempts[name] = attempt
   prove @shoves(id) == old @shoves(id) + [launch]
