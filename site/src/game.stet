@@ -26,16 +26,14 @@ fn change_save(change: pure fn(edit Progress)) {
   @saved.change(change)
 }
 
-// These are the mines that damage has wiped, until the player dismisses the message about them.
-pub live damaged = @saved.value.damaged()
-pub live was_all_lost = @saved.value.was_all_lost()
+pub live damage_message = @saved.value.damage_message()
 
 pub fn dismiss_damage() {
-  told = @damaged
+  told = @saved.value.damaged()
   change_save(it => for id in told { it.dismiss_damage(id) })
 }
 
-pub live was_partly_unread = @saved.value.was_partly_unread
+pub live unread_part_message = @saved.value.unread_part_message()
 
 pub fn dismiss_unread_part() { change_save(it => it.dismiss_unread_part()) }
 

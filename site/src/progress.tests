@@ -69,7 +69,7 @@ test "a long game that's saved after every step scores as a plain tally does" {
     }
 
     save = json.encode(progress)
-    expect not has_unread_part(json.parse(save).root())
+    expect look_through(json.parse(save).root())?.has_unread_part == false
     progress = Progress.read_intact(save) else panic("play damaged the save")
     for i, tally in tallies {
       expect progress.logbook(mines[i]).score() == tally.score
