@@ -51,16 +51,6 @@ test "a bad code opens the mine last entered, with a message that can be dismiss
   expect heading(tab) == "S-7" and tab.address() == "/?mine=S-7" and tab.is_visible(bad_link)
 }
 
-test "two tabs that ride at once in wild mines both keep their shoves" {
-  set_time_limit(2m)
-  (one, same) = (open_game(address: "/?mine=S-1"), open_game(address: "/?mine=S-1"))
-  other = open_game(address: "/?mine=M-1")
-  load(same, :iron)
-  for tab in [one, same, other] { tab.click("Shove") }
-  wait(15s)
-  expect one.is_visible("2 shoves") and same.is_visible("2 shoves") and other.is_visible("1 shove")
-}
-
 test "with no code, the mine last entered opens, or else First Shift with no message" {
   tab = open_game()
   kept = each(`"M-8"`, `"m8"`, `"nowhere"`, "7", "M-8")

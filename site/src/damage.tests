@@ -286,3 +286,14 @@ test "damage takes only its own mine off the list, and leaves the rest in their 
   tab.click(css(".level"))
   expect tab.texts(css(".recent strong")) == ["L-5", "S-2", "M-8"]
 }
+
+test "a save with a notch that doesn't exist is set aside" {
+  tab = open_game()
+  save = `{"attempts":{"first_shift":{"shoves":[{"strength":NOTCH,"ballast":"empty"}]}}}`
+  tab.store(:local, "progress", save.replace("NOTCH", "60"))
+  expect playing.colored_notches(tab).size == 25
+  tab.store(:local, "progress", save.replace("NOTCH", "61"))
+  tab.reload()
+  playing.shove(tab, 24)
+  expect playing.colored_notches(tab) == playing.notches(20, 28)
+}

@@ -6,6 +6,7 @@ import ./mine_id { MineId }
 import ./progress { Progress }
 import ./rules/cart { Ballast, Launch, notches }
 import ./rules/maze { Route, Run, visits }
+import ./save
 import ./shapes/ride { Ride }
 import ./units { Unit }
 
@@ -15,32 +16,10 @@ const double_click_seconds = 0.35
 // The cart stays where it stopped for this long, before it's hauled back to the spring.
 const rest_seconds = 0.7
 
-// A slot that can't read its text goes on from its default, and keeps that text aside before it
-// saves over it. So `saved` refuses any damage or unknown name, and its default is whatever can be
-// salvaged.
-live salvaged = storage.slot("progress", Progress(), from_text: Progress.salvage)
-live saved = storage.slot("progress", @salvaged.value, from_text: Progress.read_intact)
-
-fn change_save(change: pure fn(edit Progress)) {
-  @salvaged.read_again()
-  @saved.change(change)
-}
-
-pub live damage_message = @saved.value.damage_message()
-
-pub fn dismiss_damage() {
-  told = @saved.value.damaged()
-  change_save(it => for id in told { it.dismiss_damage(id) })
-}
-
-pub live unread_part_message = @saved.value.unread_part_message()
-
-pub fn dismiss_unread_part() { change_save(it => it.dismiss_unread_part()) }
-
 // A shove is saved as soon as it's made. Until its ride is over, the page goes on showing the
 // progress from before it, so that nothing gives the ending away.
 var before_ride = Progress()
-pub live progress = if @ride is none { @saved.value } else { @before_ride }
+pub live progress = if @ride is none { save.progress } else { @before_ride }
 
 // Tabs share their progress, but each stays in its own mine.
 live last_entered = storage.slot("level", "")
@@ -63,7 +42,7 @@ pub live book = @progress.logbook(@here)
 // This goes by the newest save even during a ride, since another tab may finish a mine meanwhile.
 // It only looks at the other mines, so it gives nothing away.
 pub live next_level = if @here is :level(level) {
-  @saved.value.next_unfinished(level)
+  save.progress.next_unfinished(level)
 } else {
   none
 }
@@ -118,9 +97,8 @@ pub fn shove_or_skip() {
 }
 
 fn shove() {
-  @before_ride = @saved.value
-  (played, made) = (@here, @launch)
-  change_save(it => it.record(played, made))
+  @before_ride = save.progress
+  save.record(@here, @launch)
   @ride = Ride(@mine.maze.run(@launch), @mine.maze)
   @ride_seconds = 0.0
 }
@@ -135,7 +113,7 @@ pub fn enter(id: MineId) {
 }
 
 pub fn new_code(size: MineSize) -> Code {
-  codes = @saved.value.new_codes(size)
+  codes = save.progress.new_codes(size)
   codes[Random.below(codes.size)]
 }
 
@@ -154,8 +132,7 @@ task follow_address {
 
 pub fn start_over() {
   finish_ride()
-  played = @here
-  change_save(it => it.start_over(played))
+  save.start_over(@here)
 }
 
 task roll {

@@ -1,4 +1,5 @@
 // Reads a save, from its text to what the player is told about it. The steps are in their order.
+// save.stet hands the browser's text to the first two, and views/messages.stet draws the words.
 part of progress
 
 // 1. A save that has nothing wrong with it is read in one go.

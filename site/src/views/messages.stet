@@ -1,6 +1,7 @@
 // Tells the player what a damaged save has cost them, or that a link led to no mine.
 import icons { Icon }
 import ../game
+import ../save
 
 pub view Messages() {
   <div class="messages">
@@ -9,11 +10,11 @@ pub view Messages() {
         "The link's code isn't a mine. A code looks like M-42."
       </Message>
     }
-    if game.damage_message is some(words) {
-      <Message class="damage" on.dismiss={game.dismiss_damage()}>{words}</Message>
+    if save.progress.damage_message() is some(words) {
+      <Message class="damage" on.dismiss={save.dismiss_damage()}>{words}</Message>
     }
-    if game.unread_part_message is some(words) {
-      <Message class="unread" on.dismiss={game.dismiss_unread_part()}>{words}</Message>
+    if save.progress.unread_part_message() is some(words) {
+      <Message class="unread" on.dismiss={save.dismiss_unread_part()}>{words}</Message>
     }
   </div>
 }

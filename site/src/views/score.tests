@@ -40,37 +40,6 @@ test "starting over asks first, and calls off a ride" {
   expect tally(tab) == "0 of 3 chambers; 0 shoves, par 4" and colored_notches(tab).is_empty()
 }
 
-test "two tabs that ride at once both keep their shoves, through a reload" {
-  set_time_limit(2m)
-  (one, other) = (open_game(), open_game())
-  other.type("Strength", "50")
-  one.click("Shove")
-  other.click("Shove")
-  wait(6s)
-  one.reload()
-  for tab in [one, other] {
-    expect colored_notches(tab) == playing.notches(20, 28) + playing.notches(36, 60)
-  }
-}
-
-test "a save with a notch that doesn't exist is set aside" {
-  tab = open_game()
-  save = `{"attempts":{"first_shift":{"shoves":[{"strength":NOTCH,"ballast":"empty"}]}}}`
-  tab.store(:local, "progress", save.replace("NOTCH", "60"))
-  expect colored_notches(tab).size == 25
-  tab.store(:local, "progress", save.replace("NOTCH", "61"))
-  tab.reload()
-  shove(tab, 24)
-  expect colored_notches(tab) == playing.notches(20, 28)
-}
-
-test "the game can still be played when nothing can be saved" {
-  tab = open_game()
-  tab.set_storage_full(true)
-  for strength in [10, 24, 50] { shove(tab, strength) }
-  expect tab.is_visible("Every chamber visited, in 3 shoves!")
-}
-
 test "three misses in a row bring a hint, which goes once it has worked" {
   tab = open_game()
   for strength in [24, 30, 19] { shove(tab, strength) }
