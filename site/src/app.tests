@@ -88,7 +88,7 @@ test "on any small screen, the map, the notice and every control fit without scr
 
 test "on any small screen, the longest list takes no room from the map, and its end can be reached" {
   set_time_limit(2m)
-  tab = playing.open_saved(
+  tab = playing.open_mine(
     :level(:bat_hollow),
     all_launches().filter(launch => launch.ballast == :sand),
   )
@@ -136,12 +136,10 @@ test "random clicking, typing and reloading never breaks the page" {
 }
 
 // This has a best score of 10 in L-9999, a first score of 22, and the shoves that are given.
-fn open_wild(shoves: [Launch]) -> BrowserTab {
+fn wild_save(shoves: [Launch]) -> Text {
   made = shoves.map(one => json.fill(`{"strength":?,"ballast":?}`, one.strength, one.ballast.name))
   save = `{"attempts":{"L-9999":{"best":10,"first":22,"shoves":[MADE]}}}`
-  tab = open_game(address: "/?mine=L-9999")
-  tab.store(:local, "progress", save.replace("MADE", made.join(",")))
-  tab
+  save.replace("MADE", made.join(","))
 }
 
 test "on any small screen, a wild mine's controls and scores fit, and no message covers them" {
@@ -150,7 +148,7 @@ test "on any small screen, a wild mine's controls and scores fit, and no message
   misses = all_launches().filter(launch => jewels_on(mine.maze.run(launch).route, mine).is_empty())
   (shoves, shown) =
     each((misses[..0], ".scores"), (misses[..], ".hint"), (all_launches()[..], ".won"))
-  tab = open_wild(shoves)
+  tab = playing.open_with_save(wild_save(shoves), address: "/?mine=L-9999")
   tab.visit("/?mine=L-0")
   expect tab.count(css(shown)) == 1 and tab.count(css(".bad-link")) == 1
   expect_fit(tab)
@@ -170,7 +168,7 @@ test "on any small screen, a wild mine's controls and scores fit, and no message
 
 test "on any small screen, the ways into a wild mine fit across the list" {
   set_time_limit(2m)
-  tab = open_wild([])
+  tab = playing.open_with_save(wild_save([]), address: "/?mine=L-9999")
   playing.type_code(tab, "nonsense")
   for (width, height) in screens {
     tab.resize(width, height)

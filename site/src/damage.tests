@@ -3,31 +3,12 @@ import json
 import random
 import test_tabs { BrowserTab, css, wait }
 import ./levels { Level }
-import ./playing { open_game, wild }
+import ./playing { listed, messages, open_game, open_with_save, tally, wild }
 import ./progress { Progress }
 import ./rules/cart { Launch }
 import ./rules/logbook { Logbook }
 
 with test_tabs
-
-pub fn open_with(save: Str) -> BrowserTab {
-  tab = open_game()
-  tab.store(:local, "progress", save)
-  tab.reload()
-  tab
-}
-
-pub fn tally(tab: BrowserTab) -> List<Text> { tab.texts(css(".tally strong")) }
-
-fn message(tab: BrowserTab) -> List<Text> { tab.texts(css(".messages p")) }
-
-// What the list of mines says under each one's name.
-pub fn standings(tab: BrowserTab) -> List<Text> {
-  tab.click(css(".level"))
-  found = tab.texts(css(".mines:not(.recent) small"))
-  tab.click("Close")
-  found
-}
 
 const bad_shove = """
   \{"attempts":\{
@@ -42,38 +23,39 @@ const bad_scores =
   `{"attempts":{"pay_dirt":{"best":-4},"dead_weight":{"best":0},"first_shift":{"best":2}}}`
 
 test "a shove of 61 in the second mine doesn't cost the first its win" {
-  tab = open_with(bad_shove)
-  expect tally(tab) == ["3 of 3", "3 shoves"]
+  tab = open_with_save(bad_shove)
+  expect tally(tab) == "3 of 3 chambers; 3 shoves, par 4"
   playing.enter(tab, :long_drop)
   playing.shove(tab, 1)
   tab.reload()
-  expect tally(tab) == ["1 of 4", "1 shove"] and standings(tab)[0] == "★★★ 3 shoves"
+  expect tally(tab) == "1 of 4 chambers; 1 shove, par 6"
+    and listed(tab, :standings)[0] == "★★★ 3 shoves"
   expect tab.stored(:local, "progress.unread") == bad_shove
 }
 
 test "a best score under 1 is dropped, and any other is believed" {
-  tab = open_with(bad_scores)
-  expect standings(tab)[..4] == ["★★★ 2 shoves", "4 chambers", "5 chambers", "5 chambers"]
+  tab = open_with_save(bad_scores)
+  expect listed(tab, :standings)[..4] == ["★★★ 2 shoves", "4 chambers", "5 chambers", "5 chambers"]
 }
 
 test "the message names the damaged mine, and doesn't return once it's dismissed" {
-  tab = open_with(bad_shove)
-  expect message(tab) == ["The save for The Long Drop was damaged, so that mine starts afresh."]
+  tab = open_with_save(bad_shove)
+  expect messages(tab) == ["The save for The Long Drop was damaged, so that mine starts afresh."]
   tab.click("Dismiss")
-  expect message(tab).is_empty() and tab.stored(:local, "progress.unread") == bad_shove
+  expect messages(tab).is_empty() and tab.stored(:local, "progress.unread") == bad_shove
   tab.reload()
-  expect message(tab).is_empty() and tally(tab) == ["3 of 3", "3 shoves"]
+  expect messages(tab).is_empty() and tally(tab) == "3 of 3 chambers; 3 shoves, par 4"
 
   playing.enter(tab, :long_drop)
   playing.shove(tab, 1)
   tab.reload()
-  expect message(tab).is_empty() and tally(tab) == ["1 of 4", "1 shove"]
-  expect standings(tab)[0] == "★★★ 3 shoves"
+  expect messages(tab).is_empty() and tally(tab) == "1 of 4 chambers; 1 shove, par 6"
+  expect listed(tab, :standings)[0] == "★★★ 3 shoves"
 
   // New damage gets a new message.
   tab.store(:local, "progress", bad_scores)
   tab.reload()
-  expect message(tab)
+  expect messages(tab)
     == ["The saves for Pay Dirt and Dead Weight were damaged, so those mines start afresh."]
 }
 
@@ -81,44 +63,46 @@ const all_afresh = "The save couldn't be read, so every mine starts afresh."
 
 test "a save that can't be read at all starts every mine afresh, and says so" {
   save = each("hello", "", "null", "[]", `{"attempts":7}`, bad_shove[..90])
-  tab = open_with(save)
-  expect message(tab) == [all_afresh] and tally(tab) == ["0 of 3", "0 shoves"]
+  tab = open_with_save(save)
+  expect messages(tab) == [all_afresh] and tally(tab) == "0 of 3 chambers; 0 shoves, par 4"
   tab.click("Dismiss")
   tab.reload()
-  expect message(tab).is_empty() and tab.stored(:local, "progress.unread") == save
+  expect messages(tab).is_empty() and tab.stored(:local, "progress.unread") == save
 }
 
 test "there's no message with no save, or with a sound one" {
-  expect message(open_game()).is_empty()
+  expect messages(open_game()).is_empty()
   for save in ["\{}", `{"attempts":null}`, bad_shove.replace("61", "60")] {
-    expect message(open_with(save)).is_empty()
+    expect messages(open_with_save(save)).is_empty()
   }
 }
 
 test "the message stays through play and reloads, until any tab dismisses it" {
-  tab = open_with("hello")
+  tab = open_with_save("hello")
   playing.win(tab, :first_shift)
-  for label in ["Start over", "Wipe the dial"] { tab.click(label) }
+  playing.start_over(tab)
   wait(1m)
   tab.reload()
   other = open_game()
-  expect message(tab) == [all_afresh] and message(other) == [all_afresh]
+  expect messages(tab) == [all_afresh] and messages(other) == [all_afresh]
 
   // Dismissing it doesn't end a ride, or undo its shove.
   for label in ["Shove", "Dismiss"] { tab.click(label) }
-  expect message(tab).is_empty() and message(other).is_empty() and tab.is_visible("Skip")
+  expect messages(tab).is_empty() and messages(other).is_empty() and tab.is_visible("Skip")
   tab.reload()
-  expect tally(tab) == ["1 of 3", "1 shove"] and standings(tab)[0] == "★★★ 3 shoves"
+  expect tally(tab) == "1 of 3 chambers; 1 shove, par 4"
+    and listed(tab, :standings)[0] == "★★★ 3 shoves"
 }
 
 test "with no room to keep the old text aside, it stays where it is and the game goes on" {
-  tab = open_with(bad_shove)
+  tab = open_with_save(bad_shove)
   tab.set_storage_full(true)
   tab.click(css(".damage button"))
   playing.enter(tab, :long_drop)
   for strength in [1, 10] { playing.shove(tab, strength) }
-  expect message(tab).is_empty() and tally(tab) == ["2 of 4", "2 shoves"]
-  expect standings(tab)[0] == "★★★ 3 shoves" and tab.stored(:local, "progress") == bad_shove
+  expect messages(tab).is_empty() and tally(tab) == "2 of 4 chambers; 2 shoves, par 6"
+  expect listed(tab, :standings)[0] == "★★★ 3 shoves"
+    and tab.stored(:local, "progress") == bad_shove
 }
 
 // Each of these stands for one mine's whole entry, in which SHOVE is a real launch.
@@ -167,12 +151,12 @@ fn save_with(bad_entry: Str, damaged: [Level]) -> Text {
 }
 
 fn expect_damage(tab: BrowserTab, damaged: [Level]) {
-  expect message(tab).size == 1
+  expect messages(tab).size == 1
   for level in Level.all {
-    expect message(tab)[0].contains(level.title) == damaged.has(level)
+    expect messages(tab)[0].contains(level.title) == damaged.has(level)
   }
 
-  expect standings(tab) == Level.all.map(level => if damaged.has(level) {
+  expect listed(tab, :standings) == Level.all.map(level => if damaged.has(level) {
     "{level.chambers} chambers"
   } else {
     "★★★ {level.number().with_noun("shove")}"
@@ -186,7 +170,7 @@ test "damage of any kind costs just the mines that it's in, through shoves and r
   rng.shuffle(edit levels)
   damaged = levels[..1 + kind % 3]
   save = save_with(bad_entries[kind], damaged)
-  tab = open_with(save)
+  tab = open_with_save(save)
   expect_damage(tab, damaged)
 
   // The shove is made in a damaged mine or a sound one, by turns.
@@ -215,7 +199,8 @@ test "a tab that hasn't heard of the damage doesn't save over the other mines" {
   tab.store(:local, "progress", save, is_heard: false)
   playing.shove(tab, 24)
   tab.reload()
-  expect tally(tab) == ["1 of 3", "1 shove"] and tab.stored(:local, "progress.unread") == save
+  expect tally(tab) == "1 of 3 chambers; 1 shove, par 4"
+    and tab.stored(:local, "progress.unread") == save
   expect_damage(tab, [:first_shift])
 }
 
@@ -233,46 +218,52 @@ fn save_with_wild(take saved: Progress, sound: [Str], damaged: [Text]) -> Text {
 }
 
 test "a damaged wild mine is named by its code, and costs no other mine" {
-  tab = open_with(save_with_wild(playing.with_wins_in([:first_shift]), ["M-8"], ["S-1"]))
-  for (name, shoves) in [("S-1", "0 shoves"), ("M-8", "1 shove")] {
+  tab = open_with_save(save_with_wild(playing.with_wins_in([:first_shift]), ["M-8"], ["S-1"]))
+  for (name, shown) in [
+    ("S-1", "0 of 5 chambers; 0 shoves, par 7"),
+    ("M-8", "1 of 7 chambers; 1 shove, par 10"),
+  ] {
     tab.visit("/?mine={name}")
-    expect message(tab) == ["The save for S-1 was damaged, so that mine starts afresh."]
-    expect tally(tab)[1] == shoves and standings(tab)[0] == "★★★ 3 shoves"
-    expect tab.texts(css(".level")) == [name]
+    expect messages(tab) == ["The save for S-1 was damaged, so that mine starts afresh."]
+    expect tally(tab) == shown and listed(tab, :standings)[0] == "★★★ 3 shoves"
+    expect playing.heading(tab) == name
   }
 
   tab.click("Dismiss")
   tab.reload()
-  expect message(tab).is_empty() and tally(tab)[1] == "1 shove"
+  expect messages(tab).is_empty() and tally(tab) == "1 of 7 chambers; 1 shove, par 10"
 }
 
 test "twelve damaged wild mines aren't taken for every mine" {
-  tab = open_with(save_with_wild(Progress(), [], List.filled_by(12, i => "S-{i + 1}")))
-  expect message(tab) == [
+  tab = open_with_save(save_with_wild(Progress(), [], List.filled_by(12, i => "S-{i + 1}")))
+  expect messages(tab) == [
     "The saves for S-1, S-2, S-3, S-4, S-5, S-6, S-7, S-8, S-9, S-10, S-11 and S-12 were damaged, so those mines start afresh.",
   ]
 }
 
 test "damage to all of the twelve is damage to every mine only if no wild one is spared" {
   save = save_with("null", Level.all)
-  expect message(open_with(save)) == [all_afresh]
-  tab = open_with(save.replace(`"first_shift"`, `"M-8":{"best":9},"first_shift"`))
-  expect message(tab)[0].ends_with("and The Mother Lode were damaged, so those mines start afresh.")
+  expect messages(open_with_save(save)) == [all_afresh]
+  tab = open_with_save(save.replace(`"first_shift"`, `"M-8":{"best":9},"first_shift"`))
+  expect messages(tab)[0]
+    .ends_with("and The Mother Lode were damaged, so those mines start afresh.")
 }
 
 test "the message about an unreadable save is the same after a shove in a wild mine" {
-  tab = open_with("hello")
+  tab = open_with_save("hello")
   tab.visit("/?mine=M-8")
   playing.shove(tab, 30)
   tab.reload()
-  expect message(tab) == [all_afresh] and tally(tab)[1] == "1 shove"
+  expect messages(tab) == [all_afresh] and tally(tab) == "1 of 7 chambers; 1 shove, par 10"
 }
 
 test "an entry under another spelling of a code belongs to no mine" {
-  tab = open_with(`{"attempts":{"m8":null,"M-08":{"shoves":[{"strength":9,"ballast":"iron"}]}}}`)
+  tab = open_with_save(
+    `{"attempts":{"m8":null,"M-08":{"shoves":[{"strength":9,"ballast":"iron"}]}}}`
+  )
   tab.visit("/?mine=M-8")
-  expect message(tab) == ["Part of the save couldn't be read, so some progress may be missing."]
-  expect tally(tab)[1] == "0 shoves"
+  expect messages(tab) == ["Part of the save couldn't be read, so some progress may be missing."]
+  expect tally(tab) == "0 of 7 chambers; 0 shoves, par 10"
 }
 
 test "damage takes only its own mine off the list, and leaves the rest in their order" {
@@ -282,9 +273,8 @@ test "damage takes only its own mine off the list, and leaves the rest in their 
   }
 
   saved.record(wild("S-2"), Launch { strength: 30, ballast: :sand })
-  tab = open_with(save_with_wild(saved, ["L-5"], ["S-1"]))
-  tab.click(css(".level"))
-  expect tab.texts(css(".recent strong")) == ["L-5", "S-2", "M-8"]
+  tab = open_with_save(save_with_wild(saved, ["L-5"], ["S-1"]))
+  expect listed(tab, :wild_names) == ["L-5", "S-2", "M-8"]
 }
 
 test "a save with a notch that doesn't exist is set aside" {

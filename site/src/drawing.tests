@@ -6,7 +6,7 @@ import ./eyesight { on_screen }
 import ./jewels { jewel_in, route_color }
 import ./levels { Level }
 import ./mine_id { MineId }
-import ./playing { load, open_saved }
+import ./playing { load, open_mine }
 import ./rules/cart { Ballast, Launch, notches }
 import ./rules/logbook { Logbook }
 import ./rules/maze { Maze, Route, Run }
@@ -52,7 +52,7 @@ test "in every mine, a notch that's been found shows its real route, and a dark 
   // Every other way has been found, so that each one's neighbors are dark.
   var found = List<Way>()
   for i in half..ways.size by 2 { found.push(ways[i]) }
-  tab = open_saved(id, found.reversed().map(way => way.launch()))
+  tab = open_mine(id, found.reversed().map(way => way.launch()))
   for ballast in Ballast.all {
     load(tab, ballast)
     expect_ranges(tab, ballast, found)
@@ -176,7 +176,7 @@ test "in every mine, a route's notches, strip, row and ribbon all have the route
   ways = all_ways(id.mine().maze)
   shoves = ways.reversed().map(way => way.launch())
   book = Logbook(id.mine(), shoves: shoves)
-  tab = open_saved(id, shoves)
+  tab = open_mine(id, shoves)
   for way in ways {
     if way.weakest() == 1 { load(tab, way.ballast) }
     tab.type("Strength", "{way.weakest()}")
@@ -191,7 +191,7 @@ test "in every mine, each sign, heap and chamber is labeled where the rules have
   set_time_limit(2m)
   id = mines()[each(0..mines().size)]
   mine = id.mine()
-  tab = open_saved(id, [])
+  tab = open_mine(id, [])
   for at, place in mine.maze.places {
     label: Text = match place.feature {
       :rail(_) => ""
@@ -221,28 +221,21 @@ test "in every mine, the marks and the list show just the known ranges of their 
     if i % 3 != skipped { found.push(way) }
   }
 
-  tab = open_saved(id, found.reversed().map(way => way.launch()))
+  tab = open_mine(id, found.reversed().map(way => way.launch()))
   for ballast in Ballast.all {
     ways = found.filter(way => way.ballast == ballast)
     stalls = ways
       .filter(way => way.route[way.route.size - 1].is_stall)
       .map(way => (way.weakest(), way.strongest()))
-    expect_dividers(tab, ".strip-{ballast.name}", ways)
+    known = ways.flat_map(way => way.strengths)
+    dividers = ways.map(way => way.strongest()).filter(notch => known.has(notch + 1))
+    playing.expect_dividers(tab, ".strip-{ballast.name}", dividers)
     playing.expect_striped_bars(tab, ".strip-{ballast.name}", stalls)
     load(tab, ballast)
-    expect_dividers(tab, ".face", ways)
+    playing.expect_dividers(tab, ".face", dividers)
     playing.expect_striped_dial(tab, stalls)
     playing.expect_striped_bars(tab, ".ranges", stalls)
     expect playing.rows(tab) == ways.map(way => way.words(mine))
-  }
-}
-
-fn expect_dividers(tab: BrowserTab, drawing: Str, ways: [Way]) {
-  known = ways.flat_map(way => way.strengths)
-  ends = ways.map(way => way.strongest()).filter(notch => known.has(notch + 1))
-  expect tab.count(css("{drawing} .divider")) == ends.size
-  for notch in ends {
-    expect tab.count(css("{drawing} .divider[data-after='{notch}']")) == 1
   }
 }
 
@@ -251,7 +244,7 @@ test "in every mine, mph changes only the speeds, which are true and agree with 
   id = mines()[each(0..mines().size)]
   maze = id.mine().maze
   ways = all_ways(maze)
-  tab = open_saved(id, ways.map(way => way.launch()))
+  tab = open_mine(id, ways.map(way => way.launch()))
   in_kmh = all_but_speeds(tab)
   tab.click("mph")
   expect all_but_speeds(tab) == in_kmh

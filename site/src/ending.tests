@@ -3,7 +3,7 @@ import json
 import random
 import test_tabs { css }
 import ./levels { Level }
-import ./playing { enter, heading, open_game, open_with, shove, wild, with_wins_in }
+import ./playing { enter, heading, open_game, open_with_save, shove, wild, with_wins_in }
 import ./rules/cart { Launch }
 
 with test_tabs
@@ -13,19 +13,19 @@ const ending = "That's all 12 mines. The mountain is yours."
 test "Next mine skips finished mines, even one that was started over" {
   var saved = with_wins_in([:long_drop, :pay_dirt])
   saved.start_over(:level(:pay_dirt))
-  tab = open_with(saved)
+  tab = open_with_save(json.encode(saved))
   for strength in [10, 24, 50] { shove(tab, strength) }
   tab.click("Next mine")
-  expect tab.texts(css(".level")) == ["4. Dead Weight"]
+  expect heading(tab) == "4. Dead Weight"
 }
 
 test "the ending shows when First Shift is finished last, and then in any complete mine" {
-  tab = open_with(with_wins_in(Level.all[2..]))
+  tab = open_with_save(json.encode(with_wins_in(Level.all[2..])))
   enter(tab, :long_drop)
   for strength in [1, 10, 22, 42] { shove(tab, strength) }
   expect not tab.is_visible(ending)
   tab.click("Next mine")
-  expect tab.texts(css(".level")) == ["1. First Shift"]
+  expect heading(tab) == "1. First Shift"
 
   for strength in [10, 24, 50] { shove(tab, strength) }
   expect tab.is_visible(ending) and not tab.is_visible("Next mine")
@@ -59,24 +59,24 @@ test "whichever mines are finished, Next mine leads to the nearest one ahead tha
     expect tab.is_visible(ending) == (count == 0) and tab.is_visible("Next mine") == (count > 0)
     nearest = unfinished.first() else continue
     tab.click("Next mine")
-    expect tab.texts(css(".level")) == ["{nearest.number()}. {nearest.title}"]
+    expect heading(tab) == "{nearest.number()}. {nearest.title}"
   }
 }
 
 test "during a ride, Next mine skips a mine that another tab has just finished" {
-  tab = open_with(with_wins_in([:first_shift]))
+  tab = open_with_save(json.encode(with_wins_in([:first_shift])))
   tab.click(css("#shove"))
   tab.store(:local, "progress", json.encode(with_wins_in([:first_shift, :long_drop])))
   expect tab.is_visible("Skip")
   tab.click("Next mine")
-  expect tab.texts(css(".level")) == ["3. Pay Dirt"]
+  expect heading(tab) == "3. Pay Dirt"
 }
 
 test "a wild mine leads to another, and the ending counts only the twelve and offers today's" {
   set_time_limit(2m)
   var saved = with_wins_in(Level.all[1..])
   saved.record(wild("M-8"), Launch { strength: 30, ballast: :empty })
-  tab = open_with(saved, address: "/?mine=S-1")
+  tab = open_with_save(json.encode(saved), address: "/?mine=S-1")
   expect not tab.is_visible("Another mine")
   playing.make(tab, playing.way_to_finish(wild("S-1"), 5))
   expect not tab.is_visible(ending) and not tab.is_visible("Next mine")

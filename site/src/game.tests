@@ -1,7 +1,7 @@
 import json
 import test_tabs { BrowserTab, becomes_true, css, wait }
 import ./levels { Level }
-import ./playing { colored_notches, open_game }
+import ./playing { colored_notches, open_game, tally }
 
 with test_tabs
 
@@ -65,7 +65,7 @@ test "a win isn't lost to a reload just after the last chamber lights up" {
   tab.click("Shove")
   expect becomes_true(9s, () => tab.is_visible("✓ Emerald"))
   tab.reload()
-  expect tab.texts(css(".tally span")) == ["3 of 3 chambers", "3 shoves, par 4"]
+  expect tally(tab) == "3 of 3 chambers; 3 shoves, par 4"
 }
 
 // These are all the ways that a ride can come to an end.
@@ -87,7 +87,7 @@ fn end_ride(tab: BrowserTab, ending: Ending) -> BrowserTab {
     :turn_dial => tab.click("Stronger")
     :load_iron => for ballast in [Ballast.iron, :empty] { playing.load(tab, ballast) }
     :leave_mine => for level in [Level.long_drop, :first_shift] { playing.enter(tab, level) }
-    :start_over => for label in ["Start over", "Wipe the dial"] { tab.click(label) }
+    :start_over => playing.start_over(tab)
     :reload => tab.reload()
     :close_hidden => {
       tab.hide()
@@ -100,13 +100,11 @@ fn end_ride(tab: BrowserTab, ending: Ending) -> BrowserTab {
   tab
 }
 
-fn shown_score(tab: BrowserTab) -> Text { tab.texts(css(".tally strong"))[1] }
-
 test "every shove counts however its ride ends, and doesn't show until then" {
   set_time_limit(2m)
   ending = Ending.all[each(0..Ending.all.size)]
   earlier = [10, 50].map(strength => Launch { strength, ballast: :empty })
-  tab = playing.open_saved(:level(:first_shift), earlier)
+  tab = playing.open_mine(:level(:first_shift), earlier)
   tab.set_frame_rate(10)
 
   // These are a replay, a miss and a win.
@@ -114,14 +112,15 @@ test "every shove counts however its ride ends, and doesn't show until then" {
   tab.type("Strength", "{last.strength}")
   tab.click(css("#shove"))
   wait(each(600ms, 3s))
-  expect shown_score(tab) == "2 shoves" and tab.count(css(".strip rect")) == 2
+  expect tally(tab).ends_with("; 2 shoves, par 4") and tab.count(css(".strip rect")) == 2
 
   var made = Progress()
   for one in earlier + [last] { made.record(:level(:first_shift), one) }
   if ending == :start_over { made.start_over(:level(:first_shift)) }
   after = end_ride(tab, ending)
   expect after.stored(:local, "progress") == json.encode(made)
-  expect shown_score(after) == made.logbook(:level(:first_shift)).score().with_noun("shove")
+  score = made.logbook(:level(:first_shift)).score()
+  expect tally(after).ends_with("; {score.with_noun("shove")}, par 4")
 }
 
 test "Start over is only enabled while there's a shove on show" {

@@ -1,26 +1,21 @@
 // The marks and the list by which the dial can be read without color.
 import test_tabs { BrowserTab, css, wait }
 import ./levels { Level }
-import ./playing { dividers_on, load, marked_rows, rows, shove }
+import ./playing { enter, load, marked_rows, open_game, rows, shove }
 import ./rules/cart { all_launches }
 
 with test_tabs
 
-fn open_after(level: Level, strengths: [Int]) -> BrowserTab {
-  tab = playing.open_game()
-  playing.enter(tab, level)
-  for strength in strengths { shove(tab, strength) }
-  tab
-}
-
 fn expect_marks(tab: BrowserTab, dividers: [Int], stalls: [(Int, Int)]) {
-  for drawing in [".face", ".strip-empty"] { expect dividers_on(tab, drawing) == dividers }
+  for drawing in [".face", ".strip-empty"] { playing.expect_dividers(tab, drawing, dividers) }
   playing.expect_striped_dial(tab, stalls)
   playing.expect_striped_bars(tab, ".strip-empty", stalls)
 }
 
 test "nine ranges in The Mother Lode can be told apart" {
-  tab = open_after(:mother_lode, [51, 46, 30, 21, 18, 17, 11, 3, 1])
+  tab = open_game()
+  enter(tab, :mother_lode)
+  for strength in [51, 46, 30, 21, 18, 17, 11, 3, 1] { shove(tab, strength) }
   expect_marks(tab, [2, 16, 17, 20, 29, 45, 50], [(3, 8)])
   expect rows(tab) == [
     "Notches 1–2: Ruby",
@@ -44,7 +39,9 @@ test "nine ranges in The Mother Lode can be told apart" {
 }
 
 test "two stalls in Crooked Seam are told apart, and a new range isn't marked until its ride is over" {
-  tab = open_after(:crooked_seam, [5, 12])
+  tab = open_game()
+  enter(tab, :crooked_seam)
+  for strength in [5, 12] { shove(tab, strength) }
   stalls = [(1, 9), (10, 18)]
   two_rows: List<Text> = ["Notches 1–9: a stall", "Notches 10–18: Ruby, then a stall"]
   expect_marks(tab, [9], stalls)
@@ -65,7 +62,7 @@ test "two stalls in Crooked Seam are told apart, and a new range isn't marked un
 }
 
 test "a first shove's stall isn't striped or listed until its ride is over" {
-  tab = open_after(:first_shift, [])
+  tab = open_game()
   tab.type("Strength", "19")
   tab.click("Shove")
   wait(1s)
@@ -76,7 +73,8 @@ test "a first shove's stall isn't striped or listed until its ride is over" {
 }
 
 test "a row can be chosen by the keyboard, and keeps the focus" {
-  tab = open_after(:first_shift, [24, 10])
+  tab = open_game()
+  for strength in [24, 10] { shove(tab, strength) }
   tab.focus("Replay")
   for key in ["tab", "tab", each("enter", "space")] { tab.press(key) }
   expect tab.value("Strength") == "20" and tab.is_focused("Notches 20–28: Emerald")
@@ -88,7 +86,7 @@ test "a row can be chosen by the keyboard, and keeps the focus" {
 
 test "the rows stay where they are as each is chosen" {
   set_time_limit(2m)
-  tab = playing.open_saved(:level(:needles_eye), all_launches())
+  tab = playing.open_mine(:level(:needles_eye), all_launches())
   (width, height) = each((1280, 1100), (320, 1300))
   tab.resize(width, height)
   top = tab.bounding_box(css(".ranges")).y
@@ -99,7 +97,9 @@ test "the rows stay where they are as each is chosen" {
 }
 
 test "at 1280 by 800, the whole dial stays in view when the last row is chosen" {
-  tab = open_after(:mother_lode, [51, 46, 30, 21, 18, 17, 11, 3, 1])
+  tab = open_game()
+  enter(tab, :mother_lode)
+  for strength in [51, 46, 30, 21, 18, 17, 11, 3, 1] { shove(tab, strength) }
   tab.resize(1280, 800)
   tab.click("Notches 51–52: Amber")
   expect tab.value("Strength") == "51"
@@ -111,7 +111,8 @@ test "at 1280 by 800, the whole dial stays in view when the last row is chosen" 
 }
 
 test "a divider is drawn between its two notches" {
-  tab = open_after(:first_shift, [24, 30, 36])
+  tab = open_game()
+  for strength in [24, 30, 36] { shove(tab, strength) }
 
   // The dial is upright between notches 30 and 31, so this is 8 degrees to the left of that.
   expect tab.attribute(css(".face [data-after='28'] .casing"), "d") == "M136.9 50.9L131.1 9.3"
@@ -119,7 +120,7 @@ test "a divider is drawn between its two notches" {
 }
 
 test "the help explains the marks" {
-  tab = playing.open_game()
+  tab = open_game()
   tab.click("Help")
   for mark in ["Dividers", "Stripes", "Known ranges"] {
     expect tab.texts(css(".legend dt")).has(mark)

@@ -25,20 +25,22 @@ pub fn open_game(address: Str = "/", browser: Str = "tab") -> BrowserTab {
   tab
 }
 
-// This is much quicker than making the shoves.
-pub fn open_saved(id: MineId, shoves: [Launch]) -> BrowserTab {
+// The page loads with this text as its save.
+pub fn open_with_save(save: Str, address: Str = "/") -> BrowserTab {
+  tab = open_game(address: address)
+  tab.store(:local, "progress", save)
+  tab.reload()
+  tab
+}
+
+// The page loads in this mine, with these shoves saved. That's much quicker than making them.
+pub fn open_mine(id: MineId, shoves: [Launch]) -> BrowserTab {
   var saved = Progress()
   for launch in shoves { saved.record(id, launch) }
   tab = open_game()
   tab.store(:local, "progress", json.encode(saved))
   tab.store(:local, "level", json.encode(id.name()))
   tab.reload()
-  tab
-}
-
-pub fn open_with(saved: Progress, address: Str = "/") -> BrowserTab {
-  tab = open_game(address: address)
-  tab.store(:local, "progress", json.encode(saved))
   tab
 }
 
@@ -110,6 +112,23 @@ pub fn heading(tab: BrowserTab) -> Text { tab.texts(css(".level"))[0] }
 
 pub fn tally(tab: BrowserTab) -> Text { tab.texts(css(".tally span")).join("; ") }
 
+pub fn messages(tab: BrowserTab) -> List<Text> { tab.texts(css(".messages p")) }
+
+// A standing is what the list of mines says under a mine's name.
+pub table Listing | selector: Str {
+  standings       | ".mines:not(.recent) small"
+  wild_names      | ".recent strong"
+  wild_standings  | ".recent small"
+}
+
+// Opens the list of mines, reads it and closes it again.
+pub fn listed(tab: BrowserTab, listing: Listing) -> List<Text> {
+  tab.click(css(".level"))
+  found = tab.texts(css(listing.selector))
+  tab.click("Close")
+  found
+}
+
 pub fn load(tab: BrowserTab, ballast: Ballast) { tab.click("{ballast.label}, {ballast.weight} kg") }
 
 pub fn loaded(tab: BrowserTab) -> Text {
@@ -120,11 +139,12 @@ pub fn colored_notches(tab: BrowserTab) -> List<Int> {
   notches(1, 60).filter(notch => tab.count(css(".notch.colored[data-notch='{notch}']")) == 1)
 }
 
-// The notches that a divider follows, on the dial's ".face" or on a strip.
-pub fn dividers_on(tab: BrowserTab, drawing: Str) -> List<Int> {
-  found = notches(1, 60).filter(at => tab.count(css("{drawing} .divider[data-after='{at}']")) == 1)
-  expect found.size == tab.count(css("{drawing} .divider"))
-  found
+// A divider follows just these notches, on the dial's ".face" or on a strip.
+pub fn expect_dividers(tab: BrowserTab, drawing: Str, after: [Int]) {
+  expect tab.count(css("{drawing} .divider")) == after.size
+  for notch in after {
+    expect tab.count(css("{drawing} .divider[data-after='{notch}']")) == 1
+  }
 }
 
 // Just these ranges, each from its lowest notch to its highest, are drawn as stalls.

@@ -1,8 +1,7 @@
 import random
-import ./rules/cart { Strength, all_launches }
+import ./rules/cart { all_launches }
 import ./rules/maze { Route }
-
-fn empty_at(strength: Strength) -> Launch { Launch { strength, ballast: :empty } }
+import ./rules/samples { empty_at }
 
 test "starting over wipes one mine's shoves, and nothing else" {
   var progress = Progress()

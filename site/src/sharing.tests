@@ -81,8 +81,7 @@ test "the twelve have no first score, and nothing to share" {
   start_over(tab)
   playing.win(tab, :first_shift)
   expect scores(tab).is_empty() and not tab.is_visible("Share")
-  tab.click(css(".level"))
-  expect tab.texts(css(".mine-first_shift small")) == ["★★★ 3 shoves"]
+  expect playing.listed(tab, :standings)[0] == "★★★ 3 shoves"
 }
 
 test "the help explains wild mines, and starting one over says what happens to its first score" {

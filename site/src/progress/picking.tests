@@ -1,3 +1,5 @@
+import ../rules/samples { empty_at }
+
 test "a new mine is any of its size with no progress, or any at all if there's none" {
   codes = all_codes(:small)
   var progress = Progress {

@@ -1,7 +1,4 @@
-import ./cart { Strength }
-import ./samples { small_mine }
-
-fn empty_at(strength: Strength) -> Launch { Launch { strength, ballast: :empty } }
+import ./samples { empty_at, small_mine }
 
 test "a shove colors its own band, for its own ballast" {
   book = Logbook(small_mine(), shoves: [empty_at(50), empty_at(7)])

@@ -1,3 +1,4 @@
+import ./cart { Launch, Strength }
 import ./maze { Maze, Place, Split }
 import ./mine { Mine }
 
@@ -22,3 +23,5 @@ pub fn small_maze(needed: Int = 15) -> Maze {
 pub fn small_mine() -> Mine {
   Mine.of(small_maze()) else panic("every chamber can be reached")
 }
+
+pub fn empty_at(strength: Strength) -> Launch { Launch { strength, ballast: :empty } }

@@ -74,7 +74,7 @@ test "the needle points at the chosen notch" {
 
 test "the fifth stall in Needle's Eye doesn't look like an untried notch" {
   shoves = [1, 10, 15, 16, 18, 19, 21, 22, 25].map(strength => Launch { strength, ballast: :empty })
-  tab = playing.open_saved(:level(:needles_eye), shoves)
+  tab = playing.open_mine(:level(:needles_eye), shoves)
   stall = playing.tint_of(tab, ".notch[data-notch='25']")
   expect distance(stall, eyesight.untried) >= eyesight.least_from_untried
 }

@@ -53,7 +53,7 @@ test "the arrows are on a fork's fast branch" {
 }
 
 test "on a phone that's on its side, the cart is still in view late in a ride" {
-  tab = playing.open_saved(:level(:old_workings), [])
+  tab = playing.open_mine(:level(:old_workings), [])
   tab.resize(844, 340)
   tab.set_frame_rate(10)
   tab.click("Shove")
@@ -67,7 +67,7 @@ test "in a frame of any shape, the map is in the middle, and a close view keeps 
   // These are the smallest mine and the largest, and both rides go to the far end.
   (level, strength) = each((Level.first_shift, 60), (Level.mother_lode, 20))
   (width, height) = each((375, 553), (390, 800), (844, 340), (700, 600), (1920, 950))
-  tab = playing.open_saved(:level(level), [])
+  tab = playing.open_mine(:level(level), [])
   tab.resize(width, height)
   tab.set_frame_rate(10)
   wait(1s)

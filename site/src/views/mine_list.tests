@@ -1,5 +1,5 @@
 import test_tabs { BrowserTab, css, wait }
-import ../playing { colored_notches, enter, heading, open_game, shove, type_code, wild }
+import ../playing { colored_notches, enter, heading, listed, open_game, shove, type_code, wild }
 
 with test_tabs
 
@@ -13,11 +13,9 @@ test "the list keeps a mine's best score, through better and worse tries" {
   ]
   for (strengths, best) in tries {
     for strength in strengths { shove(tab, strength) }
-    tab.click("Start over")
-    tab.click("Wipe the dial")
-    tab.click("1. First Shift")
-    expect tab.texts(css(".mine small"))[..2] == ["★★★ {best} shoves", "4 chambers"]
-    tab.click("Close")
+    playing.start_over(tab)
+    expect heading(tab) == "1. First Shift"
+    expect listed(tab, :standings)[..2] == ["★★★ {best} shoves", "4 chambers"]
   }
 }
 
@@ -50,14 +48,6 @@ test "finishing the last mine early leads back to an unfinished one" {
   expect tab.is_visible("1. First Shift")
 }
 
-// The listed wild mines' names, or with "small" their progress.
-fn recent(tab: BrowserTab, part: Str = "strong") -> List<Text> {
-  tab.click(css(".level"))
-  found = tab.texts(css(".recent {part}"))
-  tab.click("Close")
-  found
-}
-
 fn small_mines(newest: Int, oldest: Int) -> List<Text> {
   List.filled_by(newest - oldest + 1, i => "S-{newest - i}")
 }
@@ -65,7 +55,7 @@ fn small_mines(newest: Int, oldest: Int) -> List<Text> {
 test "the list has the ten wild mines last shoved in, newest first" {
   set_time_limit(2m)
   tab = open_game()
-  expect recent(tab).is_empty()
+  expect listed(tab, :wild_names).is_empty()
   for number in 1..=11 {
     type_code(tab, "S-{number}")
     shove(tab, 30)
@@ -75,22 +65,23 @@ test "the list has the ten wild mines last shoved in, newest first" {
   enter(tab, :first_shift)
   shove(tab, 30)
   type_code(tab, "S-12")
-  expect recent(tab) == small_mines(11, 2)
+  expect listed(tab, :wild_names) == small_mines(11, 2)
 
   type_code(tab, "S-1")
   expect tab.is_visible("1 shove") and tab.is_visible("Replay")
   shove(tab, 30)
-  expect recent(tab) == small_mines(11, 2)
+  expect listed(tab, :wild_names) == small_mines(11, 2)
   playing.load(tab, :iron)
   shove(tab, 30)
   tab.reload()
-  expect recent(tab) == small_mines(1, 1) + small_mines(11, 3)
+  expect listed(tab, :wild_names) == small_mines(1, 1) + small_mines(11, 3)
 
   // Starting over neither moves a mine nor takes it off the list.
   tab.click(css(".level"))
   tab.click(css(".recent .mine", showing: "S-5"))
   playing.start_over(tab)
-  expect heading(tab) == "S-5" and recent(tab) == small_mines(1, 1) + small_mines(11, 3)
+  expect heading(tab) == "S-5"
+    and listed(tab, :wild_names) == small_mines(1, 1) + small_mines(11, 3)
 
   tab.click(css(".level"))
   tab.click("New mine, size S, 5 chambers")
@@ -102,15 +93,15 @@ test "a listed wild mine shows its progress, but not a ride's before that's over
   tab = open_game(address: "/?mine=S-1")
   five = playing.way_to_finish(wild("S-1"), 5)
   playing.make(tab, five[..1])
-  expect recent(tab, part: "small") == ["1 of 5 chambers, 1 shove"]
+  expect listed(tab, :wild_standings) == ["1 of 5 chambers, 1 shove"]
   playing.start_over(tab)
-  expect recent(tab, part: "small") == ["0 of 5 chambers, 0 shoves"]
+  expect listed(tab, :wild_standings) == ["0 of 5 chambers, 0 shoves"]
 
   playing.make(tab, five[..4])
   playing.load(tab, five[4].ballast)
   tab.type("Strength", "{five[4].strength}")
   tab.click("Shove")
-  expect recent(tab, part: "small") == ["4 of 5 chambers, 4 shoves"]
+  expect listed(tab, :wild_standings) == ["4 of 5 chambers, 4 shoves"]
   wait(15s)
-  expect recent(tab, part: "small") == ["★★★ 5 shoves, first score 6"]
+  expect listed(tab, :wild_standings) == ["★★★ 5 shoves, first score 6"]
 }

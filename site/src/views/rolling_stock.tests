@@ -1,6 +1,6 @@
 import test_tabs { css, wait }
 import ../levels { Level }
-import ../playing { open_saved }
+import ../playing { open_mine }
 import ../rules/cart { Ballast }
 
 with test_tabs
@@ -8,7 +8,7 @@ with test_tabs
 // Each number that the speedometer shows in turn, from the shove until the cart scoops ore or the
 // report has this many lines.
 fn readings(level: Level, launch: Launch, unit: Str, lines: Int) -> List<Int> {
-  tab = open_saved(:level(level), [])
+  tab = open_mine(:level(level), [])
   tab.click(unit)
   playing.load(tab, launch.ballast)
   tab.type("Strength", "{launch.strength}")

@@ -42,7 +42,7 @@ test "a cart that's exactly at a sign's speed is shown going the fast way" {
 }
 
 test "a stall's cross is where the cart stops" {
-  tab = playing.open_saved(:level(:tinkers_knot), [Launch { strength: 16, ballast: :sand }])
+  tab = playing.open_mine(:level(:tinkers_knot), [Launch { strength: 16, ballast: :sand }])
   tab.set_frame_rate(10)
   playing.load(tab, :sand)
   tab.type("Strength", "16")

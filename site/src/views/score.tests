@@ -34,8 +34,7 @@ test "starting over asks first, and calls off a ride" {
   expect colored_notches(tab).size == 9
 
   tab.click("Replay")
-  tab.click("Start over")
-  tab.click("Wipe the dial")
+  playing.start_over(tab)
   wait(10s)
   expect tally(tab) == "0 of 3 chambers; 0 shoves, par 4" and colored_notches(tab).is_empty()
 }
