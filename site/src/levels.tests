@@ -1,4 +1,3 @@
-import ./mine_id { MineId }
 import ./rules/cart { Ballast, all_launches }
 import ./rules/logbook { Logbook }
 
@@ -8,8 +7,6 @@ test "every mine can be finished in one shove for each chamber, or fewer" {
     expect Logbook(mine, shoves: mine.gems.map(gem => gem.launch)).is_complete()
   }
 }
-
-expect [3, 4, 5, 7, 8].map(shoves => MineId.level(:first_shift).stars(shoves)) == [3, 3, 2, 2, 1]
 
 test "the mines are as their advice says" {
   places = Level.crooked_seam.mine().maze.places

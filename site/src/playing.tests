@@ -18,6 +18,8 @@ import ./rules/cart { Ballast, Launch, all_launches }
 import ./rules/logbook { Logbook }
 import ./shapes/point { Point }
 
+// Opening the page.
+
 // Sound would move a test to Chromium, which is far slower, so only sound.tests plays with it.
 pub fn open_game(address: Str = "/", browser: Str = "tab") -> BrowserTab {
   tab = open_tab(address, browser: browser)
@@ -44,6 +46,8 @@ pub fn open_mine(id: MineId, shoves: [Launch]) -> BrowserTab {
   tab
 }
 
+// Mines, shoves and saves to play with.
+
 pub fn wild(name: Str) -> MineId { :wild(Code.read(name) else panic("not a code: {name}")) }
 
 pub fn with_wins_in(levels: [Level]) -> Progress {
@@ -53,44 +57,6 @@ pub fn with_wins_in(levels: [Level]) -> Progress {
   }
 
   saved
-}
-
-// The color that a `Tinted` gives to this child of it.
-pub fn tint_of(tab: BrowserTab, child: Str) -> colors.Color {
-  style = tab.attribute(css("g:has(> :is({child}))"), "style") else panic("{child} has no tint")
-  colors.parse(style.replace("color: ", "").replace(";", "")) else panic("not a color: {style}")
-}
-
-pub fn shove(tab: BrowserTab, strength: Int) {
-  tab.type("Strength", "{strength}")
-  tab.click(css("#shove"))
-  wait(600ms)
-  tab.click("Skip")
-}
-
-pub fn enter(tab: BrowserTab, level: Level) {
-  tab.click(css(".level"))
-  tab.click(css(".mine-{level.name}"))
-}
-
-pub fn type_code(tab: BrowserTab, typed: Str) {
-  tab.click(css(".level"))
-  tab.type("Code", typed)
-  tab.click("Open")
-}
-
-pub fn win(tab: BrowserTab, level: Level) {
-  for gem in level.mine().gems {
-    load(tab, gem.launch.ballast)
-    shove(tab, gem.launch.strength)
-  }
-}
-
-pub fn make(tab: BrowserTab, launches: [Launch]) {
-  for launch in launches {
-    load(tab, launch.ballast)
-    shove(tab, launch.strength)
-  }
 }
 
 // These shoves finish the mine with the last of them, and none is a replay.
@@ -104,13 +70,52 @@ pub fn way_to_finish(id: MineId, shoves: Int) -> List<Launch> {
   }
 }
 
+pub fn notches(low: Int, high: Int) -> List<Int> { List.filled_by(high - low + 1, i => low + i) }
+
+// What a player does.
+
+pub fn load(tab: BrowserTab, ballast: Ballast) { tab.click("{ballast.label}, {ballast.weight} kg") }
+
+pub fn shove(tab: BrowserTab, strength: Int) {
+  tab.type("Strength", "{strength}")
+  tab.click(css("#shove"))
+  wait(600ms)
+  tab.click("Skip")
+}
+
+pub fn make(tab: BrowserTab, launches: [Launch]) {
+  for launch in launches {
+    load(tab, launch.ballast)
+    shove(tab, launch.strength)
+  }
+}
+
+pub fn win(tab: BrowserTab, level: Level) { make(tab, level.mine().gems.map(gem => gem.launch)) }
+
 pub fn start_over(tab: BrowserTab) {
   for label in ["Start over", "Wipe the dial"] { tab.click(label) }
 }
 
+pub fn enter(tab: BrowserTab, level: Level) {
+  tab.click(css(".level"))
+  tab.click(css(".mine-{level.name}"))
+}
+
+pub fn type_code(tab: BrowserTab, typed: Str) {
+  tab.click(css(".level"))
+  tab.type("Code", typed)
+  tab.click("Open")
+}
+
+// Reading the page's words.
+
 pub fn heading(tab: BrowserTab) -> Text { tab.texts(css(".level"))[0] }
 
 pub fn tally(tab: BrowserTab) -> Text { tab.texts(css(".tally span")).join("; ") }
+
+pub fn loaded(tab: BrowserTab) -> Text {
+  tab.texts(css(".ballasts [aria-pressed='true'] strong")).join(" and ")
+}
 
 pub fn messages(tab: BrowserTab) -> List<Text> { tab.texts(css(".messages p")) }
 
@@ -129,11 +134,16 @@ pub fn listed(tab: BrowserTab, listing: Listing) -> List<Text> {
   found
 }
 
-pub fn load(tab: BrowserTab, ballast: Ballast) { tab.click("{ballast.label}, {ballast.weight} kg") }
+pub fn rows(tab: BrowserTab) -> List<Text> { tab.texts(css(".ranges button")) }
 
-pub fn loaded(tab: BrowserTab) -> Text {
-  tab.texts(css(".ballasts [aria-pressed='true'] strong")).join(" and ")
+// A row is marked both for a screen reader and by an arrow.
+pub fn marked_rows(tab: BrowserTab) -> List<Text> {
+  marked = tab.texts(css(".ranges [aria-current='true']"))
+  expect tab.texts(css(".ranges button:has(> svg:not(.swatch))")) == marked
+  marked
 }
+
+// Reading its drawings.
 
 pub fn colored_notches(tab: BrowserTab) -> List<Int> {
   notches(1, 60).filter(notch => tab.count(css(".notch.colored[data-notch='{notch}']")) == 1)
@@ -161,13 +171,10 @@ pub fn expect_striped_bars(tab: BrowserTab, within: Str, ranges: [(Int, Int)]) {
   }
 }
 
-pub fn rows(tab: BrowserTab) -> List<Text> { tab.texts(css(".ranges button")) }
-
-// A row is marked both for a screen reader and by an arrow.
-pub fn marked_rows(tab: BrowserTab) -> List<Text> {
-  marked = tab.texts(css(".ranges [aria-current='true']"))
-  expect tab.texts(css(".ranges button:has(> svg:not(.swatch))")) == marked
-  marked
+// The color that a `Tinted` gives to this child of it.
+pub fn tint_of(tab: BrowserTab, child: Str) -> colors.Color {
+  style = tab.attribute(css("g:has(> :is({child}))"), "style") else panic("{child} has no tint")
+  colors.parse(style.replace("color: ", "").replace(";", "")) else panic("not a color: {style}")
 }
 
 pub fn bright_ribbon(tab: BrowserTab) -> List<Point> {
@@ -184,5 +191,3 @@ pub fn read_point(text: Str) -> Point {
   [x, y] = text.split(' ').list().filter_map(word => word.to_float()) else panic("not a point")
   Point(x, y)
 }
-
-pub fn notches(low: Int, high: Int) -> List<Int> { List.filled_by(high - low + 1, i => low + i) }
