@@ -6,7 +6,7 @@ import ./jewels { Color }
 pub const least_between_routes = 0.08
 pub const least_from_untried = 0.25
 
-// The style sheets have this color, and dial.tests checks that they still do.
+// style.css has this color, and dial.tests checks that it still does.
 pub const untried_hex = "#352b38"
 pub const untried: colors.Color = colors.parse(untried_hex) else panic("not a color")
 

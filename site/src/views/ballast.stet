@@ -9,7 +9,7 @@ pub view BallastChoice() {
     <h3>"Ballast"</h3>
     for ballast in Ballast.all {
       <button
-        class="plain"
+        class="plain choice"
         aria-label="{ballast.label}, {ballast.weight} kg"
         aria-pressed={ballast == game.launch.ballast}
         on.click={game.set_ballast(ballast)}

@@ -10,13 +10,13 @@
 }
 
 .notch { stroke-width: 5.8; }
-.untried { stroke: #352b38; }
+.untried { stroke: var(--untried); }
 .colored { stroke: currentColor; animation: light-up 0.25s backwards; }
 .striped { stroke-dasharray: 6.5 5.25; }
 .divider { stroke: #fff; stroke-width: 2; }
-.casing { stroke: #19121b; stroke-width: 4.4; }
+.casing { stroke: var(--outline); stroke-width: 4.4; }
 .bracket { fill: none; stroke: currentColor; stroke-width: 3.5; stroke-linecap: round; }
-.needle { fill: #fff6e4; stroke: #19121b; stroke-width: 2; }
+.needle { fill: #fff6e4; stroke: var(--outline); stroke-width: 2; }
 
 text { text-anchor: middle; dominant-baseline: central; fill: var(--muted-foreground); }
 .numeral { font-size: 11px; }
@@ -30,4 +30,4 @@ text { text-anchor: middle; dominant-baseline: central; fill: var(--muted-foregr
   .needle { d: path("M98-8v16L124 0Z"); fill: CanvasText; stroke: Canvas; }
 }
 
-@keyframes light-up { from { stroke: #352b38; } }
+@keyframes light-up { from { stroke: var(--untried); } }

@@ -80,12 +80,14 @@ test "the fifth stall in Needle's Eye doesn't look like an untried notch" {
 }
 
 // A test can't see the pixels of a drawing, so this looks at the style sheets.
+const page_styles: Str = embed "../../style.css"
 const dial_styles: Str = embed "dial.css"
 const strip_styles: Str = embed "ballast.css"
 
 test "an untried notch has the color that the routes' colors are kept away from" {
-  expect dial_styles.contains(".untried \{ stroke: {eyesight.untried_hex}; }")
-  expect strip_styles.contains("background: {eyesight.untried_hex};")
+  expect page_styles.contains("--untried: {eyesight.untried_hex};")
+  expect dial_styles.contains(".untried \{ stroke: var(--untried); }")
+  expect strip_styles.contains("background: var(--untried);")
   expect dial_styles.contains(".colored \{ stroke: currentColor;")
 }
 

@@ -14,12 +14,7 @@ pub view RangeBar(band: Band) {
 
   <rect x={band.low} width={width} height="6" fill="currentColor"/>
   if band.ends_in_stall() {
-    <path
-      class="stripes"
-      stroke="#19121b"
-      stroke-width="1.1"
-      d="M{band.low} 1.8h{width}M{band.low} 4.2h{width}"
-    />
+    <path class="stripes" stroke-width="1.1" d="M{band.low} 1.8h{width}M{band.low} 4.2h{width}"/>
   }
 }
 

@@ -4,6 +4,17 @@
 .shove { flex: 1; min-height: 3rem; font-size: 1.15rem; font-weight: 700; }
 .segmented [aria-pressed="true"] { box-shadow: inset 0 0 0 1px var(--brass); font-weight: 700; }
 
+/* The ballasts and the known ranges are both a heading over buttons, of which one may be chosen. */
+.panel :global(h3) { font: 0.7rem var(--font-sans); letter-spacing: 0.06em; text-transform: uppercase; color: var(--muted-foreground); }
+.panel :global(.choice) { display: grid; align-items: center; border-radius: var(--radius); text-align: start; }
+.panel :global(.choice:hover) { background: #ffffff0d; }
+.panel :global(.choice:is([aria-pressed="true"], [aria-current="true"])) { border-color: var(--brass); background: #f2b04a1f; }
+
+/* The look gives a chosen button the theme's own text color, which needs its background too. */
+@media (forced-colors: active) {
+  .panel :global(.choice:is([aria-pressed="true"], [aria-current="true"])) { border-color: Highlight; background: Highlight; }
+}
+
 /* The report and the list scroll under the controls, wherever there's room for that. */
 .findings { flex: 1 0 9rem; margin: 0 -1.1rem -0.9rem; padding: 0 1.1rem 0.3rem; overflow-y: auto; }
 

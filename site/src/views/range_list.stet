@@ -15,7 +15,11 @@ pub view RangeList() {
         for band in @bands key band.low {
           is_current = band.has(game.launch)
           <li>
-            <button class="plain" aria-current={is_current} on.click={game.set_strength(band.low)}>
+            <button
+              class="plain choice"
+              aria-current={is_current}
+              on.click={game.set_strength(band.low)}
+            >
               <svg
                 class="swatch"
                 viewBox="{band.low} 0 {band.high - band.low + 1} 6"

@@ -1,0 +1,1 @@
+.stripes { stroke: var(--outline); }
