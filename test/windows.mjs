@@ -76,6 +76,7 @@ function faultsIn(within) {
 }
 
 // These are the corners of what's promised, and each side of the widths at which the layout changes.
+// site/src/app.css says where those come from.
 const windows = [16, 24].flatMap((text) => {
   const changes = [15 * text, 18.25 * text, 220 + 16 * text, 42 * text, 50 * text, 66 * text];
   const widths = [320, 568, ...changes.flatMap((width) => [width - 1, width + 1])].filter((width) => width >= 320);
@@ -99,7 +100,7 @@ await withTab(async (tab) => {
   const features = [{ name: "prefers-reduced-motion", value: "reduce" }];
   await tab.send("Emulation.setEmulatedMedia", { features });
 
-  // The panel's own styles have to agree with where it is, so its border is on the map's side.
+  // The panel is under the map or beside it, with its border on the map's side.
   await open(tab, {});
   for (const [width, height, text, place] of [
     [475, 400, 16, "under"], [476, 400, 16, "beside"], [603, 400, 24, "under"], [604, 400, 24, "beside"],

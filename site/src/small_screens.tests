@@ -140,3 +140,17 @@ test "on any small screen, the ways into a wild mine fit across the list" {
     expect not tab.overflows_horizontally(css("html, dialog, .mine, .ways-in"))
   }
 }
+
+const page_styles: Str = embed "app.css"
+const panel_styles: Str = embed "views/panel.css"
+const top_bar_styles: Str = embed "views/top_bar.css"
+
+test "the style sheets agree on when the panel goes under the map" {
+  (map, upright) = ("220px", "(max-width: 66rem) and (orientation: portrait)")
+  side_by_side = "calc({map} + 16rem)"
+  expect page_styles.contains("--least-map-width: {map};")
+  expect page_styles.contains("@media {upright}, (width < {side_by_side}) ")
+  expect page_styles.contains("(width >= {side_by_side})")
+  expect panel_styles.contains("@media {upright}, (width < {side_by_side}),")
+  expect top_bar_styles.contains("(width < {side_by_side})")
+}

@@ -18,6 +18,7 @@
 /* The report and the list scroll under the controls, wherever there's room for that. */
 .findings { flex: 1 0 9rem; margin: 0 -1.1rem -0.9rem; padding: 0 1.1rem 0.3rem; overflow-y: auto; }
 
+/* The panel is compact under the map, and in a short window. app.css explains these sizes. */
 @media (max-width: 66rem) and (orientation: portrait), (width < calc(220px + 16rem)), (max-height: 32rem) {
   .panel { gap: 0.6rem; padding: 0.5rem 0.7rem; }
   .settings { grid-template-columns: minmax(0, 20rem) minmax(7.5rem, 1fr); align-items: end; }
@@ -26,11 +27,4 @@
 
 @media (width < 15rem) {
   .settings { grid-template-columns: minmax(0, 1fr); }
-}
-
-@media (max-width: 66rem) and (orientation: portrait), (width < calc(220px + 16rem)) {
-  .panel { overflow-y: visible; border-top: 1px solid var(--border); border-left: 0; }
-
-  /* The report and the list run on below the screen, and take no room from the map. */
-  .findings { height: 0; }
 }

@@ -23,15 +23,14 @@
 
 @keyframes celebrate { from { scale: 0; } }
 
+/* app.css explains these sizes. */
 @media (max-width: 66rem) {
   .tally { display: grid; gap: 0; font-size: 0.8rem; line-height: 1.3; text-align: end; }
   .tally svg { display: none; }
   .notice, .won strong { font-size: 0.85rem; }
   .won > .stars { font-size: 1.3rem; }
-}
 
-/* The ending, or a wild mine's win, has too much for one row of a small screen. */
-@media (max-width: 66rem) {
+  /* The ending, or a wild mine's win, has too much for one row of a small screen. */
   .notice:has(.scores) { padding-block: 0.25rem; line-height: 1.25; }
   .won:has(.offer) { flex-wrap: wrap; gap: 0.15rem 0.6rem; padding: 0.25rem 0.5rem; line-height: 1.25; text-align: center; }
   .more { flex: 1 1 9rem; }

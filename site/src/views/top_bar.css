@@ -3,6 +3,7 @@ h1 { margin: 0; font-size: 1.45rem; color: var(--brass); white-space: nowrap; }
 .score { margin-inline: auto; }
 .tools { display: flex; }
 
+/* app.css explains these sizes. */
 @media (max-width: 50rem) {
   header { flex-wrap: wrap; padding-inline: 0.7rem; }
   h1 { flex: 1 1 0; max-width: max-content; overflow: hidden; font-size: 1.2rem; text-overflow: ellipsis; }
