@@ -44,6 +44,22 @@ await withTab(async (tab) => {
   assert.deepEqual(await state(), ["Empty", "Shove"]);
   assert.equal(await tab.run("return document.querySelector('[aria-label=\"Zoom out\"]').ariaDisabled"), "false");
 
+  // The map keeps a press that zooms it, so that shortcut waits for the release. At the zoom's limit
+  // it acts on the press, and not again.
+  for (const expected of [["Sand", "Empty"], ["Empty", "Sand"]]) {
+    const after = [];
+    for (const type of ["keyDown", "keyUp"]) {
+      await click(tab, "[aria-label^=Sand]");
+      await tab.send("Input.dispatchKeyEvent", { type, key: "+", code: "Digit1" });
+      await waitFor(tab, ".game");
+      after.push((await state())[0]);
+    }
+
+    assert.deepEqual(after, expected);
+  }
+
+  await press("1", "Digit1");
+
   for (const modifiers of [ctrl, alt, meta, ctrl | alt]) {
     for (const [key, code] of [["é", "Digit2"], ["š", "Digit3"], ["2", "Digit2"], ["ы", "KeyS"], ["s", "KeyS"]]) {
       await press(key, code, modifiers);

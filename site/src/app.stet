@@ -24,7 +24,10 @@ view Page() {
     <TopBar/>
     <main style.--map-height-per-width={@map.y / @map.x}>
       <div class="stage">
-        <div class="viewport"><MineMap key={game.here.name()}/><Messages/></div>
+        <div class="viewport">
+          <keys.ZoomKeyRelay key={game.here.name()}><MineMap/></keys.ZoomKeyRelay>
+          <Messages/>
+        </div>
         <Notice/>
       </div>
       <Panel/>

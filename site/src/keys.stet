@@ -1,4 +1,5 @@
-// The keyboard's shortcuts.
+// The keyboard's shortcuts. They act as a key is pressed, apart from two that `ZoomKeyRelay` may
+// only get as they're let go.
 import unicode
 import widgets/shortcuts { Command }
 import ./game
@@ -48,3 +49,28 @@ pub fn press(event: KeyEvent) {
     :shove => game.shove_or_skip()
   }
 }
+
+// This goes round the map. The Czech 1 types "+" and the Thai 3 types "-", which also zoom it.
+//
+// A Zoomable keeps to itself any press that changes its view, so that one never bubbles up to here
+// or to the page, and its shortcut acts on the release instead. A press that changes nothing does
+// bubble up, as at the zoom's limit, with Ctrl held, or from a zoom button. The page has then had
+// it, so its release mustn't act as well.
+pub view ZoomKeyRelay(children: view()) {
+  var has_page_had_press = false
+
+  fn release(event: KeyEvent) {
+    if not @has_page_had_press { press(event) }
+    @has_page_had_press = false
+  }
+
+  <div
+    style.display="contents"
+    on.keydown={if is_zoom_key(event) { @has_page_had_press = true }}
+    on.keyup={if is_zoom_key(event) { release(event) }}
+  >
+    children()
+  </div>
+}
+
+fn is_zoom_key(event: KeyEvent) -> Bool { event.key is "+" | "-" }

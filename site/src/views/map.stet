@@ -1,7 +1,6 @@
 // The picture of the mine.
 import extra/zoomable { Zoom, Zoomable }
 import ../game
-import ../keys
 import ../shapes/rock
 import ../shapes/track { position }
 import ./fixtures { Fixtures }
@@ -36,16 +35,6 @@ pub view MineMap() {
     }
   }
 
-  // The map keeps a press of + or - for its own zoom, but those are also the Czech 1 and the
-  // Thai 3. So if the page's shortcuts didn't get the press, they get the release.
-  var was_press_passed_on = false
-
-  fn pass_on_release(event: KeyEvent) {
-    if event.key is not "+" | "-" { return }
-    if not @was_press_passed_on { keys.press(event) }
-    @was_press_passed_on = false
-  }
-
   // While it's zoomed in, the arrow keys pan the map, and mustn't turn the dial as well.
   <Zoomable
     label="Map"
@@ -54,9 +43,7 @@ pub view MineMap() {
     zoom={edit @zoom}
     on.keydown={
       if @zoom.scale > 1.0 and event.key.starts_with("Arrow") { event.stop_propagation() }
-      if event.key is "+" | "-" { @was_press_passed_on = true }
     }
-    on.keyup={pass_on_release(event)}
   >
     <svg
       class="map"

@@ -43,6 +43,14 @@ test "the arrow keys go to the map while + has it zoomed in, and to the dial aga
   }
 }
 
+test "another mine starts with the whole map in view" {
+  tab = open_game()
+  tab.click("Zoom in")
+  expect not tab.is_disabled("Zoom out")
+  playing.enter(tab, :long_drop)
+  expect tab.is_disabled("Zoom out")
+}
+
 test "the arrows are on a fork's fast branch" {
   tab = open_game()
 
