@@ -78,7 +78,8 @@ pub live lit_chambers = @mine.gems
   .map(gem => gem.chamber)
   .filter(at => @book.has_visited(at) or visits(@legs_begun[..@legs_done], at))
 
-// Any change of the launch ends the ride first, so the cart on the map always matches them.
+// Any change of the launch ends the ride first, so the cart on the map is always the one that
+// the controls are set to.
 fn aim(launch: Launch) {
   finish_ride()
   @launch = launch

@@ -1,4 +1,4 @@
-// The mines that the game has, in the order that they're met.
+// The twelve named mines, in the order that they're met. wild.stet has the others.
 import ./digging/dig { dig }
 import ./digging/recipe { Recipe }
 import ./rules/maze { Maze, Place }

@@ -1,4 +1,4 @@
-// Any mine that can be played: one of the twelve, or a wild one.
+// Any mine that can be played: one of the twelve, or a wild one. Its par and stars are here too.
 import ./code { Code }
 import ./levels { Level }
 import ./rules/mine { Mine }

@@ -20,7 +20,7 @@ import ./shapes/point { Point }
 
 // Opening the page.
 
-// Sound would move a test to Chromium, which is far slower, so only sound.tests plays with it.
+// Sound makes a test far slower, so only sound.tests plays with it.
 pub fn open_game(address: Str = "/", browser: Str = "tab") -> BrowserTab {
   tab = open_tab(address, browser: browser)
   if tab.is_visible("Mute") { tab.click("Mute") }

@@ -1,5 +1,6 @@
-// Tries random mazes until one makes a good puzzle. Nothing in this folder needs a proof, since
-// `Mine.of` has the last word on whether a maze may be played.
+// Tries random mazes until one makes a good puzzle. Nothing in this folder is proved, and `Mine.of`
+// only makes sure that every chamber can be reached. A wild mine's fairness rests on the checks
+// here, so wild.tests judges every code's mine without them.
 import random
 import ../rules/cart { Ballast, Launch, notches }
 import ../rules/maze { Leg, Maze, Route, visits }

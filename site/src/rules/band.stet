@@ -1,4 +1,5 @@
-// The range of strengths that take the same route, which is what the dial gets colored with.
+// The strengths that take the same route, which are what the dial gets colored with. The page and
+// README.md call a Band a range.
 import ./cart { Ballast, Cart, Launch, Strength, notches }
 import ./maze { Leg, Maze, Place, Route, Run, route_from, travel }
 

@@ -55,7 +55,8 @@ pub fn all_launches() -> List<Launch> {
   launches
 }
 
-// The speedometer rounds down, so it never shows a speed that the cart hasn't reached.
+// This is the speed that a fork or a gap goes by. It rounds down, so a cart is only fast enough
+// once it has really reached the threshold. units.stet has the numbers that are shown.
 pub fn Cart.kmh(self) -> Int {
   claim result * steps_per_kmh <= @speed < (result + 1) * steps_per_kmh
 

@@ -6,7 +6,7 @@ test "a notch adds less speed to a heavier cart" {
   expect Launch { strength: 20, ballast: :iron }.cart() == Cart { speed: 1830, weight: 320 }
 }
 
-test "the speedometer rounds down" {
+test "the speed that a fork goes by rounds down" {
   expect Cart { speed: 2999, weight: 120 }.kmh() == 29
   expect Cart { speed: 3000, weight: 120 }.kmh() == 30
 }
