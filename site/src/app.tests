@@ -34,11 +34,19 @@ test "random clicking, typing and reloading never breaks the page" {
   expect tab.count(css(".notch")) == 60
 }
 
-test "three shoves win First Shift, and a later one is kept but leaves the score alone" {
+test "the example in README.md wins First Shift, and a later shove is kept but leaves the score alone" {
   set_time_limit(2m)
   tab = open_game()
-  for strength in [24, 10, 50] { playing.shove(tab, strength) }
-  expect tab.is_visible("Every chamber visited, in 3 shoves!")
+  for (strength, headline) in [
+    (24, "Notches 20–28: Emerald"),
+    (10, "Notches 7–18: Sapphire"),
+    (50, "Notches 36–60: Ruby"),
+  ] {
+    playing.shove(tab, strength)
+    expect tab.texts(css(".headline")) == [headline]
+  }
+
+  expect tab.is_visible("Next mine") and tab.is_visible("Every chamber visited, in 3 shoves!")
   expect tab.count(css(".won .earned")) == 3
 
   playing.load(tab, :sand)
