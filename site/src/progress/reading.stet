@@ -49,7 +49,7 @@ pub fn Progress.salvage(save: Str) -> Progress {
   // The message that every mine was lost stays, unless there's new damage to name.
   was_unreadable =
     found.was_unreadable and found.entries.all((_, texts) => read_entry(texts) is not none)
-  Progress { ..Progress.from_entries(found.entries), was_unreadable, was_partly_unread }
+  Progress { ..Progress.of_entries(found.entries), was_unreadable, was_partly_unread }
 }
 
 const after_damage = Attempt { was_damaged: true }
@@ -143,7 +143,7 @@ fn read_entry(texts: [Text]) -> Attempt? {
   if attempt.is_sound() { attempt } else { none }
 }
 
-fn Progress.from_entries(entries: Map<Text, List<Text>>) -> Progress {
+fn Progress.of_entries(entries: Map<Text, List<Text>>) -> Progress {
   // Each mine gets just what its own entry holds, whatever the other entries are.
   claim every id: MineId {
     if entries.get(id.name()) is some(texts) and read_entry(texts) is some(attempt) {
