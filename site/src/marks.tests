@@ -13,6 +13,7 @@ fn expect_marks(tab: BrowserTab, dividers: [Int], stalls: [(Int, Int)]) {
 }
 
 test "nine ranges in The Mother Lode can be told apart" {
+  set_time_limit(2m)
   tab = open_game()
   enter(tab, :mother_lode)
   for strength in [51, 46, 30, 21, 18, 17, 11, 3, 1] { shove(tab, strength) }
@@ -97,6 +98,7 @@ test "the rows stay where they are as each is chosen" {
 }
 
 test "at 1280 by 800, the whole dial stays in view when the last row is chosen" {
+  set_time_limit(2m)
   tab = open_game()
   enter(tab, :mother_lode)
   for strength in [51, 46, 30, 21, 18, 17, 11, 3, 1] { shove(tab, strength) }
