@@ -8,6 +8,10 @@ import { extname, join } from "node:path";
 
 const types = { ".html": "text/html", ".js": "text/javascript", ".mjs": "text/javascript" };
 
+// Chromium 156 can wait for ever for one tile of a frame, when a tall window is made short on a busy
+// machine. It does so even on a copy of the page with no script. These make each layer a single tile.
+const untiled = ["--max-untiled-layer-width=4096", "--max-untiled-layer-height=4096"];
+
 async function serve(site) {
   const server = createServer((request, response) => {
     const path = new URL(request.url, "http://page").pathname;
@@ -25,7 +29,7 @@ export async function withTab(use) {
   const origin = `http://127.0.0.1:${server.address().port}`;
 
   const profile = mkdtempSync(join(tmpdir(), "cart-"));
-  const flags = ["--headless", "--remote-debugging-pipe", `--user-data-dir=${profile}`];
+  const flags = ["--headless", "--remote-debugging-pipe", `--user-data-dir=${profile}`, ...untiled];
   if (process.getuid() === 0) flags.push("--no-sandbox"); // Root can't have Chromium's sandbox.
   const stdio = ["ignore", "ignore", "pipe", "pipe", "pipe"];
   const chromium = spawn("chromium", flags, { stdio, timeout: 240_000 });
